@@ -1,0 +1,90 @@
+// The ground is a ring of hills, with a village on each. The rules measure it in whole centimeters,
+// so that they can be proved and so that a day plays out the same way on every device.
+import math { pi }
+import random { Rng }
+import ./village { Village, village_count }
+
+pub const meter = 100
+
+// The ground's height is known at evenly spaced posts, and runs straight from each to the next.
+pub const post_gap = 10 * meter
+const posts_per_hill = 70
+const post_count = posts_per_hill * village_count
+pub const lap_length = post_count * post_gap
+
+// A hilltop is level for this far on each side of its summit.
+const level_posts = 8
+pub const hilltop_reach = level_posts * post_gap
+
+pub const highest_ground = 320 * meter
+pub type Height = Int where 0 <= it <= highest_ground
+
+// x grows downwind, and keeps growing from one lap to the next. y is the height above the sea.
+pub data Point { x: Int, y: Int }
+
+pub data Land { heights: List<Height>, summits: List<Int> }
+  where heights.size == post_count and summits.size == village_count
+
+pub fn Land.post_height(self, post: Int) -> Height { @heights[post.floor_mod(post_count)] }
+
+pub fn Land.height_at(self, x: Int) -> Int {
+  post = x.floor_div(post_gap)
+  past = x.floor_mod(post_gap)
+  (@post_height(post) * (post_gap - past) + @post_height(post + 1) * past) / post_gap
+}
+
+// The middle of a village's hilltop, on the first lap.
+pub fn Land.summit(self, village: Village) -> Point {
+  x = @summits[Int(village)]
+  Point { x, y: @height_at(x) }
+}
+
+pub fn Land.is_on_hilltop(self, village: Village, x: Int) -> Bool {
+  (x.floor_mod(lap_length) - @summits[Int(village)]).abs() <= hilltop_reach
+}
+
+pub fn Land.village_at(self, x: Int) -> Village? {
+  Village.all.first_where(village => @is_on_hilltop(village, x))
+}
+
+// How far the wind has to carry something at x before it has passed over all of a village's
+// hilltop.
+pub fn Land.distance_past(self, village: Village, x: Int) -> Int {
+  (@summits[Int(village)] + hilltop_reach - x).floor_mod(lap_length)
+}
+
+// The village that's under x, or else the first one downwind of it.
+pub fn Land.next_village(self, x: Int) -> Village {
+  Village.all.min_by(village => @distance_past(village, x)) else panic("there are no villages")
+}
+
+type Peak { post: Int, meters: F64 }
+
+pub fn Land.generate(edit rng: Rng) -> Land {
+  peaks = List.filled_by(village_count, hill => Peak {
+    post: hill * posts_per_hill + posts_per_hill / 2 + rng.between(-6, 6),
+    meters: F64(rng.between(215, 310)),
+  })
+
+  var heights: List<Height> = List.filled(post_count, 0)
+  for hill, peak in peaks {
+    next = peaks.get(hill + 1) else Peak { ..peaks[0], post: peaks[0].post + post_count }
+    valley_meters = F64(rng.between(60, 125))
+    for post in peak.post..next.post {
+      meters = meters_between(peak, next, valley_meters, post)
+      heights[post % post_count] = (meters * F64(meter)).round().to_int_clamped(0, highest_ground)
+    }
+  }
+
+  Land { heights, summits: peaks.map(peak => peak.post * post_gap) }
+}
+
+// The ground is level on each hilltop, and swings down to the valley's floor between them.
+fn meters_between(peak: Peak, next: Peak, valley_meters: F64, post: Int) -> F64 {
+  sloping_posts = next.post - peak.post - 2 * level_posts
+  across = (F64(post - peak.post - level_posts) / F64(sloping_posts)).clamp(0.0, 1.0)
+  rim = if across < 0.5 { peak.meters } else { next.meters }
+  depth = (across * pi).sin().powi(2)
+  knolls = 7.0 * (F64(post) * 0.37).sin()
+  rim + (valley_meters + knolls - rim) * depth
+}
