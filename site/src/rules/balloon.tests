@@ -1,0 +1,73 @@
+import ./clouds { Cloud, Layer }
+import ./land { lap_length }
+import ./samples { at, plain }
+import ./sun { sunset }
+
+fn overcast() -> World {
+  World { ..plain(), clouds: [Cloud { layer: :low, start_x: 0, half_width: lap_length }] }
+}
+
+fn after(seconds: Int, take balloon: Balloon, world: World, is_holding: Bool) -> Balloon {
+  for tick in 0..seconds * ticks_per_second { balloon.step(world, tick, is_holding) }
+  balloon
+}
+
+fn floating_at(meters: Int) -> Balloon {
+  Balloon { basket: at(0, meters), warmth: warmth_to_float(meters * meter) }
+}
+
+test "sunshine warms and lifts the balloon, and shade cools and sinks it" {
+  start = floating_at(300)
+  sunny = after(3, start, plain(), false)
+  shaded = after(3, start, overcast(), false)
+  expect shaded.warmth < start.warmth < sunny.warmth
+  expect shaded.basket.y < 280 * meter and sunny.basket.y > 320 * meter
+  expect 150 * meter < shaded.basket.x < sunny.basket.x
+}
+
+test "even the warmest balloon stays below the clouds" {
+  balloon = after(60, floating_at(300), plain(), false)
+  expect 500 * meter < balloon.basket.y and balloon.envelope().y < Layer.low.base - 40 * meter
+}
+
+test "the anchor catches from 125 m up, and not from a centimeter higher" {
+  spare = each(0, 1)
+  var balloon = Balloon { ..floating_at(225), rope: rope_length }
+  balloon.basket.y += spare
+  balloon.step(plain(), 0, true)
+  expect balloon.grip == if spare == 0 { some(at(0, 100)) } else { none }
+}
+
+test "a balloon that's caught is winched down to its mooring, and stays there" {
+  balloon = after(20, floating_at(200), plain(), true)
+  grip = balloon.grip else panic("the anchor didn't hold")
+  expect grip.x < 30 * meter
+  expect (balloon.basket.y - 134 * meter).abs() < meter
+  expect (balloon.basket.x - grip.x - 16 * meter).abs() < meter
+}
+
+test "an anchor that trails in the air slows the balloon and drags it lower" {
+  trailing = after(3, floating_at(400), plain(), true)
+  free = after(3, floating_at(400), plain(), false)
+  expect trailing.grip is none
+  expect trailing.basket.x < free.basket.x * 2 / 3
+    and trailing.basket.y < free.basket.y - 20 * meter
+}
+
+test "a balloon that comes down cold collapses, and flies again once the sun has refilled it" {
+  fallen = after(2, Balloon { basket: at(0, 110), warmth: 10_000 }, plain(), false)
+  expect fallen.basket.y == 100 * meter and fallen.warmth == 0 and fallen.collapsed_for > 0
+  expect after(3, fallen, plain(), false).basket == fallen.basket
+  expect after(8, fallen, plain(), false).basket.y > 120 * meter
+}
+
+test "a cold balloon that's anchored in time settles without collapsing" {
+  balloon = after(2, Balloon { basket: at(0, 110), warmth: 10_000 }, overcast(), true)
+  expect balloon.basket.y == 100 * meter and balloon.collapsed_for == 0
+}
+
+test "a balloon that's left to itself is never stuck for good" (seed: u16) {
+  world = World.generate(seed)
+  start = Balloon.moored_at(world.land.summit(:applegarth))
+  expect after(sunset / ticks_per_second, start, world, false).basket.x > 2000 * meter
+}
