@@ -1,0 +1,78 @@
+// The letters, and the only way in which they're collected and delivered.
+import random { Rng }
+import ./sun { Tick }
+import ./village { Village }
+
+pub type Stage = waiting | carried | delivered(village: Village, tick: Tick)
+pub data Letter { contents: Text, from: Village, to: Village, stage: Stage = :waiting }
+
+pub fn Letter.is_delivered(self) -> Bool { @stage is :delivered(_, _) }
+
+pub type Mail { pub readonly letters: List<Letter> }
+  claim every letter in @letters {
+    if letter.stage is :delivered(village, _) { village == letter.to }
+  }
+
+pub fn Mail.new(letters: [Letter]) -> Mail {
+  claim every letter in result.letters { letter.stage == :waiting }
+
+  Mail { letters: letters.map(letter => Letter { ..letter, stage: :waiting }) }
+}
+
+// Hands over the letters in the bag that are for this village, and takes on those that wait here.
+pub fn Mail.call_at(edit self, village: Village, tick: Tick) {
+  claim @letters.size == old @letters.size
+  claim every i, was in old @letters {
+    if was.stage == :carried and was.to == village {
+      @letters[i] == Letter { ..was, stage: :delivered(village, tick) }
+    } else if was.stage == :waiting and was.from == village {
+      @letters[i] == Letter { ..was, stage: :carried }
+    } else {
+      @letters[i] == was
+    }
+  }
+
+  for edit letter in @letters {
+    match letter.stage {
+      :waiting if letter.from == village => letter.stage = :carried
+      :carried if letter.to == village => letter.stage = :delivered(village, tick)
+      else => continue
+    }
+  }
+}
+
+pub fn Mail.carried_for(self, village: Village) -> Int {
+  @letters.count(letter => letter.stage == :carried and letter.to == village)
+}
+
+pub fn Mail.waiting_at(self, village: Village) -> Int {
+  @letters.count(letter => letter.stage == :waiting and letter.from == village)
+}
+
+pub fn Mail.delivered_count(self) -> Int { @letters.count(letter => letter.is_delivered()) }
+
+pub fn Mail.is_all_delivered(self) -> Bool { @letters.all(letter => letter.is_delivered()) }
+
+const all_contents: List<Text> = [
+  "A seed catalog", "A wedding invitation", "An overdue apology", "A recipe for plum jam",
+  "The next move in a chess game", "A pressed violet", "A bill for one ladder", "A birthday card",
+  "News of a new baby", "A complaint about goats", "An unsigned poem", "A knitting pattern",
+  "Half of a treasure map", "A lost mitten", "A drawing of a horse", "A tune for the fiddle",
+  "A long-awaited yes", "A library reminder", "The answer to a riddle", "A postcard of the sea",
+  "A spare key", "Advice about bees", "A thank-you note", "Some excellent gossip",
+]
+
+// Each village writes to its neighbor, to one that's further on, and to one that's far away. So a
+// pilot who misses no hilltop delivers everything in under two laps.
+pub fn Mail.generate(edit rng: Rng) -> Mail {
+  var contents = copy all_contents
+  rng.shuffle(edit contents)
+  var letters = List<Letter>()
+  for from in Village.all {
+    for hills in [1, rng.between(2, 3), rng.between(4, 5)] {
+      letters.push(Letter { contents: contents[letters.size], from, to: from.downwind(hills) })
+    }
+  }
+
+  Mail(letters)
+}
