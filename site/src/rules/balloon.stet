@@ -22,7 +22,7 @@ const anchor_drag = 38
 const hard_landing = 22
 
 // After a hard landing, it takes this long to shake out the envelope.
-pub const collapse_ticks = 3 * ticks_per_second
+pub const collapse_ticks = 5 * ticks_per_second
 
 pub data Balloon {
   basket: Point,
@@ -36,7 +36,7 @@ pub data Balloon {
 }
 
 pub fn Balloon.moored_at(grip: Point) -> Balloon {
-  basket = Point { x: grip.x + mooring.x, y: grip.y + mooring.y }
+  basket = Point { x: grip.x, y: grip.y + mooring.y }
   Balloon { basket, warmth: warmth_to_float(basket.y), rope: rope_length, grip }
 }
 
@@ -129,7 +129,8 @@ fn Balloon.ride_at_anchor(edit self, ground: Land, grip: Point) {
 
 fn Balloon.fly(edit self, ground: Land) {
   next = @next_point(ground)
-  if next.y == ground.height_at(next.x) and @climb <= -hard_landing {
+  touches_down = next.y < @basket.y and next.y == ground.height_at(next.x)
+  if touches_down and @climb <= -hard_landing {
     @warmth = 0
     @collapsed_for = collapse_ticks
   }

@@ -58,7 +58,7 @@ test "a balloon that comes down cold collapses, and flies again once the sun has
   fallen = after(2, Balloon { basket: at(0, 110), warmth: 10_000 }, plain(), false)
   expect fallen.basket.y == 100 * meter and fallen.warmth == 0 and fallen.collapsed_for > 0
   expect after(3, fallen, plain(), false).basket == fallen.basket
-  expect after(8, fallen, plain(), false).basket.y > 120 * meter
+  expect after(11, fallen, plain(), false).basket.y > 120 * meter
 }
 
 test "a cold balloon that's anchored in time settles without collapsing" {

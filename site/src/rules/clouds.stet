@@ -5,9 +5,9 @@ import ./sun { SunLine, Tick, slant_scale }
 
 // A speed is in centimeters a tick. The middle layer runs against the others.
 pub table Layer | base: Int   | thickness: Int | speed: Int | count: Int | usual_width: Int {
-  low           | 630 * meter | 62 * meter     | 75         | 5          | 215 * meter
-  middle        | 735 * meter | 44 * meter     | -55        | 5          | 170 * meter
-  high          | 822 * meter | 26 * meter     | 265        | 3          | 250 * meter
+  low           | 630 * meter | 62 * meter     | 75         | 5          | 200 * meter
+  middle        | 735 * meter | 44 * meter     | -55        | 5          | 150 * meter
+  high          | 822 * meter | 26 * meter     | 265        | 3          | 240 * meter
 }
 
 // A cloud has a flat base and a flat top, and its shoulders lean in at 45 degrees.

@@ -63,7 +63,7 @@ type Peak { post: Int, meters: F64 }
 pub fn Land.generate(edit rng: Rng) -> Land {
   peaks = List.filled_by(village_count, hill => Peak {
     post: hill * posts_per_hill + posts_per_hill / 2 + rng.between(-6, 6),
-    meters: F64(rng.between(215, 310)),
+    meters: F64(rng.between(220, 295)),
   })
 
   var heights: List<Height> = List.filled(post_count, 0)

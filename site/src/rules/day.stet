@@ -1,0 +1,81 @@
+// One day's round. A Day can only change by `step`, so its claims hold whatever the page does.
+import random
+import ./balloon { Balloon, is_above_ground, is_fairly_anchored, sees_sun }
+import ./logbook { Logbook }
+import ./mail { Mail }
+import ./sun { Tick, sunset }
+import ./village { Village, home }
+import ./world { World }
+
+pub type Day {
+  pub readonly world: World,
+  pub readonly tick: Tick,
+  pub readonly balloon: Balloon,
+  pub readonly mail: Mail,
+  pub readonly logbook: Logbook,
+}
+  // The anchor holds only where its rope reaches the ground.
+  claim is_fairly_anchored(@balloon, @world.land)
+  // The basket never passes into a hill.
+  claim is_above_ground(@balloon, @world.land)
+
+pub fn Day.new(take world: World, take mail: Mail) -> Day {
+  balloon = Balloon.moored_at(world.land.summit(home))
+  mail.call_at(home, 0)
+  Day { world, tick: 0, balloon, mail, logbook: Logbook(home, balloon) }
+}
+
+pub fn Day.generate(seed: Int) -> Day {
+  var rng = random.stream(seed, 1)
+  Day(World.generate(seed), Mail.generate(edit rng))
+}
+
+pub fn Day.is_over(self) -> Bool { @tick == sunset }
+
+pub fn Day.is_sunlit(self) -> Bool { @world.is_sunlit(@balloon.envelope(), @tick) }
+
+// The village on whose hilltop the anchor is holding.
+pub fn Day.anchored_at(self) -> Village? { @world.land.village_at((try @balloon.grip).x) }
+
+spec fn is_anchored_on(day: Day, village: Village) -> Bool {
+  day.balloon.grip is some(grip) and day.world.land.is_on_hilltop(village, grip.x)
+}
+
+pub fn Day.step(edit self, is_holding: Bool) {
+  // The day ends at sunset, and nothing changes after that.
+  claim if old @tick == sunset { identical(self, old self) } else { @tick == old @tick + 1 }
+  claim identical(@world, old @world)
+
+  // The balloon warms, and rises, only when its line to the sun is clear.
+  claim if @balloon.warmth > old @balloon.warmth { sees_sun(old @balloon, @world, old @tick) }
+  claim if @balloon.basket.y > old @balloon.basket.y { sees_sun(old @balloon, @world, old @tick) }
+
+  // No letter is lost, copied or readdressed, and one that's been delivered never changes again.
+  claim @mail.letters.size == old @mail.letters.size
+  claim every i, was in old @mail.letters {
+    @mail.letters[i].to == was.to and (if was.is_delivered() { @mail.letters[i] == was })
+  }
+
+  // A letter is delivered only from the bag, and only with the anchor holding on its own hilltop.
+  claim every i, was in old @mail.letters {
+    if @mail.letters[i].is_delivered() and not was.is_delivered() {
+      was.stage == :carried and is_anchored_on(self, was.to)
+    }
+  }
+
+  // No letter stays in the bag while the balloon is anchored at its village.
+  claim every i, was in old @mail.letters {
+    if old @tick < sunset and was.stage == :carried and @anchored_at() == was.to {
+      @mail.letters[i].is_delivered()
+    }
+  }
+
+  if @is_over() { return }
+  @balloon.step(@world, @tick, is_holding)
+  @tick += 1
+
+  village = @anchored_at()
+  delivered_before = @mail.delivered_count()
+  if village is some(here) { @mail.call_at(here, @tick) }
+  @logbook.record(@tick, @balloon, village, @mail.delivered_count() - delivered_before)
+}

@@ -1,0 +1,64 @@
+// The record of the day's hops, from which the evening's map is drawn.
+import ./balloon { Balloon, Warmth, collapse_ticks }
+import ./land { Point, hilltop_reach }
+import ./sun { Tick }
+import ./village { Village }
+
+const ticks_per_sample = 4
+
+pub data Sample { at: Point, warmth: Warmth }
+pub data Arrival { village: Village, tick: Tick, delivered: Int }
+
+// A hop runs from one hilltop to the next one where the anchor holds, with any stops in between.
+pub data Hop {
+  from: Village,
+  left_at: Tick,
+  track: List<Sample>,
+  coldest: Warmth,
+  warmest: Warmth,
+  collapses: List<Point> = [],
+  arrival: Arrival? = none,
+}
+
+fn Hop.new(from: Village, tick: Tick, balloon: Balloon) -> Hop {
+  warmth = balloon.warmth
+  start = Sample { at: balloon.basket, warmth }
+  Hop { from, left_at: tick, track: [start], coldest: warmth, warmest: warmth }
+}
+
+pub fn Hop.start(self) -> Point { @track[0].at }
+
+pub fn Hop.end(self) -> Point { @track[@track.size - 1].at }
+
+fn Hop.extend(edit self, tick: Tick, balloon: Balloon) {
+  @coldest = min(@coldest, balloon.warmth)
+  @warmest = max(@warmest, balloon.warmth)
+  if balloon.collapsed_for == collapse_ticks { @collapses.push(balloon.basket) }
+  if tick % ticks_per_sample == 0 {
+    @track.push(Sample { at: balloon.basket, warmth: balloon.warmth })
+  }
+}
+
+pub type Logbook { pub readonly finished: List<Hop>, pub readonly current: Hop }
+
+pub fn Logbook.new(village: Village, balloon: Balloon) -> Logbook {
+  Logbook { finished: [], current: Hop(village, 0, balloon) }
+}
+
+// `village` is where the anchor is holding, and `delivered` is how many letters it has just had.
+pub fn Logbook.record(edit self, tick: Tick, balloon: Balloon, village: Village?, delivered: Int) {
+  @current.extend(tick, balloon)
+  here = village else return
+
+  // A shuffle along one hilltop isn't a hop, but a whole lap back to it is.
+  if here != @current.from or balloon.basket.x - @current.start().x > 4 * hilltop_reach {
+    @finished.push(Hop { ..@current, arrival: Arrival { village: here, tick, delivered } })
+  }
+
+  @current = Hop(here, tick, balloon)
+}
+
+// Every hop so far, including one that's still under way.
+pub fn Logbook.hops(self) -> List<Hop> {
+  if @current.track.size > 1 { @finished + [@current] } else { @finished }
+}

@@ -1,0 +1,42 @@
+// Players for the tests, who have only the one button that a person has.
+import ./balloon { Balloon, rope_length }
+import ./day { Day }
+import ./land { hilltop_reach, meter }
+import ./sun { Tick, sunset, ticks_per_second }
+import ./village { Village }
+import ./world { World }
+
+// Once aloft, both pilots trail the anchor over a new hilltop, or to come down to one in time.
+fn holds_aloft(balloon: Balloon, world: World, from: Village) -> Bool {
+  next = world.land.next_village(balloon.basket.x)
+  if next == from or balloon.grip is not none { return false }
+  to_go = world.land.distance_past(next, balloon.basket.x) - 2 * hilltop_reach
+  too_high_by = balloon.basket.y - world.land.summit(next).y - rope_length
+  to_go <= 0 or too_high_by > to_go / 4 - 20 * meter
+}
+
+fn would_arrive(day: Day, from: Village) -> Bool {
+  var balloon = copy day.balloon
+  for tick in day.tick..min(day.tick + 18 * ticks_per_second, sunset) {
+    balloon.step(day.world, tick, holds_aloft(balloon, day.world, from))
+    if balloon.collapsed_for > 0 { return false }
+    if balloon.grip is some(grip) { return day.world.land.village_at(grip.x) == from.downwind(1) }
+  }
+
+  false
+}
+
+// The hasty pilot lets go at once. The patient one waits until the shadows line up.
+pub type Pilot = hasty | patient
+
+pub fn Pilot.holds(self, day: Day) -> Bool {
+  here = day.anchored_at() else return holds_aloft(day.balloon, day.world, day.logbook.current.from)
+  if day.mail.is_all_delivered() { return true }
+  self == :patient and not (day.tick % 20 == 0 and would_arrive(day, here))
+}
+
+pub fn Pilot.fly(self, seed: Int) -> Day {
+  var day = Day.generate(seed)
+  while not day.is_over() { day.step(@holds(day)) }
+  day
+}
