@@ -1,5 +1,4 @@
 // Small worlds whose answers can be worked out by hand.
-import ./clouds { Cloud }
 import ./land { Height, Land, Point, lap_length, meter, post_gap }
 import ./village { village_count }
 import ./world { World }
