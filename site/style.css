@@ -2,5 +2,106 @@
 
 @palette { color: #b8402f; gray: warm }
 
-main { height: 100dvh }
+:root {
+  --font-heading: Georgia, "Iowan Old Style", "Liberation Serif", serif;
+  --paper: #fdf6e3;
+  --paper-edge: #e4d7b8;
+  --ink: #2b2838;
+  --faded-ink: #675f58;
+  --post-red: #b8402f;
+  --post-blue: #2f5590;
+}
+
+main { position: relative; height: 100dvh; overflow: hidden; color: var(--ink) }
+
+/* All of the field is the button, so nothing in it may scroll, zoom or be selected. */
+.field {
+  display: grid;
+  grid-template: minmax(0, 1fr) auto / minmax(0, 1fr);
+  height: 100%;
+  cursor: pointer;
+  touch-action: none;
+  user-select: none;
+  -webkit-user-select: none;
+  -webkit-touch-callout: none;
+  -webkit-tap-highlight-color: transparent;
+}
+
 #sky { display: block; width: 100%; height: 100% }
+
+.top-bar {
+  position: absolute;
+  inset: 0.75rem 0.75rem auto;
+  display: flex;
+  justify-content: space-between;
+  pointer-events: none;
+}
+
+.tally, .tools button {
+  background: rgb(253 246 227 / 0.9);
+  border: 0;
+  border-radius: 2rem;
+  box-shadow: 0 1px 4px rgb(20 30 60 / 0.2);
+}
+
+.tally {
+  display: flex;
+  align-items: center;
+  gap: 0.4rem;
+  margin: 0;
+  padding: 0 0.9rem;
+  font-weight: 600;
+  font-variant-numeric: tabular-nums;
+  white-space: nowrap;
+}
+
+.tools { display: flex; gap: 0.4rem; pointer-events: auto }
+
+.airmail {
+  border: 7px solid transparent;
+  border-radius: 6px;
+  background:
+    linear-gradient(var(--paper) 0 0) padding-box,
+    repeating-linear-gradient(
+      135deg,
+      var(--post-red) 0 14px, var(--paper) 0 24px, var(--post-blue) 0 38px, var(--paper) 0 48px
+    ) border-box;
+  box-shadow: 0 10px 36px rgb(20 20 50 / 0.35);
+}
+
+/* On a wide screen this stands downwind of the balloon, so that it doesn't hide it. */
+.notice {
+  position: absolute;
+  top: max(4rem, 13%);
+  left: 50%;
+  width: min(27rem, 48%);
+  padding: 1.2rem 1.5rem;
+  rotate: -1.2deg;
+  text-align: center;
+  pointer-events: none;
+}
+
+.notice :is(h1, h2) { margin: 0; font-size: 2.3rem; font-style: italic; line-height: 1.1 }
+.notice p { margin: 0.7rem 0 0; font-size: 1rem }
+.notice .prompt { color: var(--post-red) }
+
+.dock { padding: 0.7rem 1.25rem; background: var(--paper) }
+
+.anchor {
+  width: 13rem;
+  height: 3.4rem;
+  border: 0;
+  border-radius: 2rem;
+  background: var(--post-red);
+  box-shadow: 0 4px 0 #7d2a1e;
+  color: white;
+  font-size: 1.1rem;
+  touch-action: none;
+}
+
+.anchor[aria-pressed="true"] { background: var(--post-blue); box-shadow: none; translate: 0 4px }
+
+@media (width < 48rem) and (orientation: portrait) {
+  .notice { left: 1rem; width: calc(100% - 2rem); padding: 1rem }
+  .notice :is(h1, h2) { font-size: 1.9rem }
+}

@@ -1,23 +1,120 @@
+// The page: the sky, the controls around it, and the keys.
 import browser
+import icons { Icon }
+import widgets/shortcuts
+import widgets/tooltips
+import ./game
 import ./paint/scene
-import ./rules/day { Day }
+import ./rules/sun { clock_time }
 
-var day = Day.generate(1)
+type Command = pause
+
+const commands = [shortcuts.Command { id: Command.pause, label: "Pause", keys: "p" }]
+
+var listener = shortcuts.Listener()
+
+fn is_anchor_key(event: KeyEvent) -> Bool {
+  game.phase != :over and (event.key == " " or event.key == "ArrowDown")
+}
+
+fn press_key(event: KeyEvent) {
+  if is_anchor_key(event) {
+    event.prevent_default()
+    if not event.repeat { game.hold(:keyboard(event.key)) }
+  } else if @listener.press(event, commands) is some(command) {
+    match command {
+      :pause => game.pause()
+    }
+  }
+}
+
+fn release_key(event: KeyEvent) {
+  // Some browsers would otherwise click whichever button has the focus.
+  if is_anchor_key(event) { event.prevent_default() }
+  game.release(:keyboard(event.key))
+}
 
 fn keep_painting(canvas: HTMLCanvasElement) {
   loop {
-    scene.paint(canvas, @day, 0.0)
+    scene.paint(canvas, game.day, game.lag)
     _ = await Window.next_frame()
   }
 }
 
 view Page() {
-  <main>
-    <canvas
-      id="sky"
-      role="img"
-      aria-label="Hills under drifting clouds"
-      on.mount={await keep_painting(element)}
-    ></canvas>
+  <main class="light" on.keydown={press_key(event)} on.keyup={release_key(event)}>
+    // With a handler for moves, this hears the pointer go up even outside the window.
+    <div
+      class="field"
+      on.pointerdown={if event.button == 0 { game.hold(:pointer(event.id)) }}
+      on.pointermove={}
+      on.pointerup={game.release(:pointer(event.id))}
+      on.pointercancel={game.pause()}
+      on.contextmenu.prevent={}
+    >
+      <canvas
+        id="sky"
+        role="img"
+        aria-label="A black balloon among hills, under drifting clouds"
+        on.mount={await keep_painting(element)}
+      ></canvas>
+      <div class="dock">
+        <button class="anchor" aria-pressed={game.is_holding}>
+          <Icon name={icons.anchor}/>
+          if game.is_holding { "Let go to drift" } else { "Hold to anchor" }
+        </button>
+      </div>
+      if game.phase == :ready { <Welcome/> }
+      if game.phase == :paused { <Paused/> }
+    </div>
+    <TopBar/>
+    <tooltips.Tooltips/>
   </main>
+}
+
+view TopBar() {
+  <header class="top-bar">
+    <p class="tally"><span role="timer">{clock_time(game.day.tick)}</span></p>
+    <div class="tools">
+      if game.phase == :paused {
+        <button
+          class="icon"
+          aria-label="Start the day again"
+          data-tip="Start the day again"
+          on.click={game.start_again()}
+        >
+          <Icon name={icons.rotate_ccw}/>
+        </button>
+      }
+      <button
+        class="icon"
+        aria-label="Pause"
+        data-tip="Pause"
+        data-tip-keys="P"
+        disabled={game.phase != :playing}
+        on.click={game.pause()}
+      >
+        <Icon name={icons.pause}/>
+      </button>
+    </div>
+  </header>
+}
+
+view Welcome() {
+  <section class="notice airmail">
+    <h1>"Mail by Sunshine"</h1>
+    <p>
+      "Sunshine lifts your black balloon, and shadow sinks it. Let go when the clouds line up, and catch the next hilltop before you cool."
+    </p>
+    <p class="prompt">
+      "Press and " <strong>"hold"</strong> " anywhere, or hold " <kbd>"Space"</kbd>
+    </p>
+  </section>
+}
+
+view Paused() {
+  <section class="notice airmail">
+    <h2>"Paused"</h2>
+    <p class="prompt">"Press and " <strong>"hold"</strong> " to carry on"</p>
+  </section>
 }

@@ -1,9 +1,82 @@
-import test_tabs { css, open_tab }
+import test_tabs { BrowserTab, css, open_tab, role, wait }
 
 with test_tabs
 
-test "the page paints a blue sky over green hills" {
+fn open_game() -> BrowserTab {
   tab = open_tab("/")
+  tab.set_frame_rate(10)
+  tab
+}
+
+fn is_holding(tab: BrowserTab) -> Bool { tab.attribute(css(".anchor"), "aria-pressed") == "true" }
+
+fn clock(tab: BrowserTab) -> Text { tab.texts(role(:timer)).join("") }
+
+test "the page paints a blue sky over green hills" {
+  tab = open_game()
   (sky, hill) = (tab.color_at(css("#sky"), 5.0, 5.0), tab.color_at(css("#sky"), 450.0, 640.0))
   expect sky.b > sky.g > sky.r and hill.g > max(hill.r, hill.b)
+}
+
+test "the day waits for the first hold, and then four minutes pass each second" {
+  tab = open_game()
+  wait(2s)
+  expect clock(tab) == "7:00" and tab.is_visible("Mail by Sunshine")
+  tab.key_down("space")
+  wait(2200ms)
+  expect clock(tab) == "7:08" and not tab.is_visible("Mail by Sunshine")
+}
+
+test "the anchor trails until the last key or finger is lifted" {
+  tab = open_game()
+  tab.key_down("down")
+  tab.finger_down(css("#sky"), 100.0, 500.0, finger: 1)
+  tab.finger_down(css("#sky"), 200.0, 500.0, finger: 2)
+  tab.key_up("down")
+  tab.finger_up(finger: 1)
+  expect is_holding(tab)
+  tab.finger_up(finger: 2)
+  expect not is_holding(tab)
+}
+
+test "a press that starts on the welcome card ends wherever it's let go" {
+  tab = open_game()
+  tab.point_at(css(".field"), 640.0, 200.0)
+  tab.pointer_down()
+  expect is_holding(tab)
+  tab.point_at("Pause", 10.0, 10.0)
+  tab.pointer_up()
+  expect not is_holding(tab) and not tab.is_visible("Paused")
+}
+
+test "an interruption pauses the day until the next hold" {
+  tab = open_game()
+  tab.finger_down(css("#sky"), 100.0, 500.0)
+  wait(1s)
+  match each("key", "call", "other tab") {
+    "key" => tab.press("p")
+    "call" => tab.cancel_touch()
+    else => {
+      tab.hide()
+      tab.show()
+    }
+  }
+
+  paused_at = clock(tab)
+  wait(2s)
+  expect tab.is_visible("Paused") and clock(tab) == paused_at and not is_holding(tab)
+  tab.key_down("space")
+  wait(1s)
+  expect not tab.is_visible("Paused") and clock(tab) != paused_at
+}
+
+test "a key that's still down doesn't undo a pause, and a paused day can be started again" {
+  tab = open_game()
+  tab.key_down("space")
+  wait(1s)
+  tab.click("Pause")
+  tab.key_repeat("space")
+  expect tab.is_visible("Paused")
+  tab.click("Start the day again")
+  expect clock(tab) == "7:00" and tab.is_visible("Mail by Sunshine")
 }

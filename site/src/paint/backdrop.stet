@@ -1,6 +1,5 @@
 // The sky, the sun and the far mountains. The mountains are only scenery, and cast no shadows.
 import browser
-import ../rules/sun { slant_at, slant_scale }
 import ./brush { Frame, disc, fade, outline }
 
 const sun_radius = 34.0
@@ -16,13 +15,13 @@ pub fn paint(frame: Frame, balloon_x: F64, balloon_height: F64) {
 // The sun is endlessly far off, so it's put where the balloon's line to it leaves the view.
 fn paint_sun(frame: Frame, from_x: F64, from_height: F64) {
   Frame { pen, camera, light, .. } = frame
-  slant = F64(slant_at(frame.tick)) / F64(slant_scale)
+  lean = frame.lean()
   var climb = 896.0 - from_height
-  if slant < 0.0 {
-    climb = min(climb, max(from_x - camera.left - 90.0, 320.0) / -slant)
+  if lean < 0.0 {
+    climb = min(climb, max(from_x - camera.left - 90.0, 320.0) / -lean)
   }
 
-  (x, y) = (from_x + slant * climb, -from_height - climb)
+  (x, y) = (from_x + lean * climb, -from_height - climb)
 
   reach = 330.0 + 260.0 * light.dusk
   glow = pen.create_radial_gradient(x, y, sun_radius, x, y, reach)

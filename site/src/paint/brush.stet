@@ -1,7 +1,7 @@
 // A few simple shapes, and what every part of the scene needs to know in order to be painted.
 import browser
 import math { tau }
-import ../rules/sun { Tick, ticks_per_second }
+import ../rules/sun { Tick, slant_at, slant_scale, ticks_per_second }
 import ./camera { Camera }
 import ./color { Light }
 
@@ -13,6 +13,9 @@ pub const serif = "Georgia, 'Iowan Old Style', 'Liberation Serif', serif"
 pub data Frame { pen: Pen, camera: Camera, light: Light, tick: Tick, lag: F64 }
 
 pub fn Frame.seconds(self) -> F64 { (F64(@tick) - @lag) / F64(ticks_per_second) }
+
+// How far downwind a line to the sun runs for each meter that it climbs.
+pub fn Frame.lean(self) -> F64 { F64(slant_at(@tick)) / F64(slant_scale) }
 
 // Gives the canvas a pixel for each of the screen's, and returns a pen that measures in CSS pixels.
 pub fn prepare(canvas: HTMLCanvasElement) -> Pen? {

@@ -1,24 +1,27 @@
 // Paints the whole view, from the back to the front.
 import browser
+import ../rules/balloon { envelope_height }
 import ../rules/day { Day }
 import ./backdrop
 import ./brush { Frame }
 import ./camera { Camera, meters }
 import ./color { Light }
+import ./craft
 import ./hills
 import ./weather
 
 pub fn paint(canvas: HTMLCanvasElement, day: Day, lag: F64) {
   pen = brush.prepare(canvas) else return
   x = meters(day.balloon.basket.x) - lag * meters(day.balloon.drift)
-  height = meters(day.balloon.envelope().y) - lag * meters(day.balloon.climb)
+  height = meters(day.balloon.basket.y) - lag * meters(day.balloon.climb)
   camera = Camera.following(x, F64(canvas.client_width), F64(canvas.client_height))
   pen.scale(camera.pixels_per_meter, camera.pixels_per_meter)
   pen.translate(-camera.left, camera.top)
 
   frame = Frame { pen, camera, light: Light.at(day.tick), tick: day.tick, lag }
-  backdrop.paint(frame, x, height)
+  backdrop.paint(frame, x, height + meters(envelope_height))
   hills.paint(frame, day.world.land)
   weather.paint_shadows(frame, day.world)
   weather.paint_clouds(frame, day.world.clouds)
+  craft.paint(frame, day.balloon, day.world.land, x, height, day.is_sunlit())
 }

@@ -22,10 +22,9 @@ pub fn paint_shadows(frame: Frame, world: World) {
 
 // The edges come from the function that the rules use, so what looks shaded is shaded.
 fn paint_cloud_shadow(frame: Frame, cloud: Cloud) {
-  slant = slant_at(frame.tick)
-  shadow = cloud.shadow_at(0, slant)
+  shadow = cloud.shadow_at(0, slant_at(frame.tick))
   (left, right) = (meters(shadow.left / slant_scale), meters(shadow.right / slant_scale))
-  lean = F64(slant) / F64(slant_scale)
+  lean = frame.lean()
 
   // When the sun is low, the far edge is cast by a top corner of the cloud.
   (base, top) = (meters(cloud.layer.base), meters(cloud.layer.base + cloud.layer.thickness))
@@ -43,7 +42,7 @@ fn paint_cloud_shadow(frame: Frame, cloud: Cloud) {
 
 // Walks away from the sun, following the ray that grazed the last crest.
 fn paint_hill_shadows(frame: Frame, ground: Land) {
-  lean = F64(slant_at(frame.tick)) / F64(slant_scale)
+  lean = frame.lean()
   if lean == 0.0 { return }
   gap = meters(post_gap)
   (first, last) = frame.camera.steps(gap, margin: lean.abs() * meters(highest_ground))
