@@ -1,5 +1,6 @@
 // Colors, and how the light changes them through the day.
 import ../rules/sun { Tick, sunset }
+import ../rules/village { Village }
 
 pub data Color { red: F64, green: F64, blue: F64 }
 
@@ -24,6 +25,15 @@ pub fn blend(stops: [F64], colors: [Int], position: F64) -> Color {
   next = stops.partition_point(stop => stop < position).clamp(1, stops.size - 1)
   share = (position - stops[next - 1]) / (stops[next] - stops[next - 1])
   Color(colors[next - 1]).mix(Color(colors[next]), share.clamp(0.0, 1.0))
+}
+
+pub table color_of(village: Village) -> Literal {
+  :applegarth  => "#c23b32"
+  :bellcombe   => "#a96a00"
+  :castle_crag => "#6c4ab0"
+  :dovecote    => "#0e7c82"
+  :evenstar    => "#2f55b0"
+  :four_sails  => "#b53a7d"
 }
 
 pub data Light {

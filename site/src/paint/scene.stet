@@ -8,6 +8,7 @@ import ./camera { Camera, meters }
 import ./color { Light }
 import ./craft
 import ./hills
+import ./villages
 import ./weather
 
 pub fn paint(canvas: HTMLCanvasElement, day: Day, lag: F64) {
@@ -21,6 +22,7 @@ pub fn paint(canvas: HTMLCanvasElement, day: Day, lag: F64) {
   frame = Frame { pen, camera, light: Light.at(day.tick), tick: day.tick, lag }
   backdrop.paint(frame, x, height + meters(envelope_height))
   hills.paint(frame, day.world.land)
+  villages.paint(frame, day)
   weather.paint_shadows(frame, day.world)
   weather.paint_clouds(frame, day.world.clouds)
   craft.paint(frame, day.balloon, day.world.land, x, height, day.is_sunlit())

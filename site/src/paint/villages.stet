@@ -1,0 +1,74 @@
+// The hilltops: where the anchor has to land, and who lives there.
+import browser
+import ../rules/day { Day }
+import ../rules/land { hilltop_reach }
+import ../rules/village { Village }
+import ./brush { Frame, Pen, box, line, polygon, serif }
+import ./buildings { paint_cottage, paint_landmark }
+import ./camera { meters }
+import ./color { color_of }
+
+pub fn paint(frame: Frame, day: Day) {
+  pen = frame.pen
+  for village in Village.all {
+    summit = day.world.land.summit(village)
+    for x in frame.camera.sightings(meters(summit.x), 200.0) {
+      pen.save()
+      pen.translate(x, -meters(summit.y))
+      paint_buildings(frame, village)
+      paint_green(frame, village)
+      paint_sign(frame, village, day.mail.carried_for(village))
+      pen.restore()
+    }
+  }
+}
+
+// The landmark stands downwind, since the balloon usually moors at the other end.
+fn paint_buildings(frame: Frame, village: Village) {
+  paint_cottage(frame, -32.0, 23.0, color_of(village))
+  paint_cottage(frame, -59.0, 17.0, color_of(village))
+  frame.pen.save()
+  frame.pen.translate(48, 0)
+  paint_landmark(frame, village)
+  frame.pen.restore()
+}
+
+// The anchor is on the hilltop if it's between the two flags.
+fn paint_green(frame: Frame, village: Village) {
+  reach = meters(hilltop_reach)
+  line(frame.pen, color_of(village), 5.0, [(-reach, 2.0), (reach, 2.0)])
+  for x in [-reach, reach] {
+    flutter = 2.5 * (frame.seconds() * 7.0 + x).sin()
+    polygon(frame.pen, color_of(village), [(x, -58.0), (x + 25.0, flutter - 50.0), (x, -43.0)])
+    line(frame.pen, "#4a3a30", 2.2, [(x, 2.0), (x, -59.0)])
+  }
+}
+
+// Under a village's name is an envelope for each letter that the balloon is bringing it.
+fn paint_sign(frame: Frame, village: Village, letters: Int) {
+  pen = frame.pen
+
+  // The sign stays readable on a small screen.
+  size = max(1.0, 0.62 / frame.camera.pixels_per_meter)
+  pen.translate(0, 17)
+  pen.scale(size, size)
+  pen.font = "italic bold 22px {serif}"
+  pen.text_align = :center
+  pen.text_baseline = :middle
+  width = pen.measure_text(village.title).width + 30.0
+  box(pen, color_of(village), -width / 2.0, 0.0, width, 34.0, rounding: 17.0)
+  pen.fill_style = "white"
+  pen.fill_text(village.title, 0, 17)
+  for letter in 0..letters {
+    paint_letter(pen, color_of(village), 31.0 * (F64(letter) - F64(letters - 1) / 2.0), 52.0, 13.0)
+  }
+}
+
+pub fn paint_letter(pen: Pen, color: Str, x: F64, y: F64, half_width: F64) {
+  (left, right) = (x - half_width, x + half_width)
+  (top, bottom) = (y - 0.68 * half_width, y + 0.68 * half_width)
+  corners = [(left, top), (left, bottom), (right, bottom), (right, top), (left, top)]
+  polygon(pen, "#fffcf2", corners)
+  line(pen, color, half_width / 7.0, corners)
+  line(pen, color, half_width / 7.0, [(left, top), (x, y + 0.15 * half_width), (right, top)])
+}
