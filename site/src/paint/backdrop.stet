@@ -3,6 +3,7 @@ import browser
 import ./brush { Frame, disc, fade, outline }
 
 const sun_radius = 34.0
+const highest_sun = 896.0
 
 pub fn paint(frame: Frame, balloon_x: F64, balloon_height: F64) {
   Frame { pen, camera, light, .. } = frame
@@ -13,16 +14,19 @@ pub fn paint(frame: Frame, balloon_x: F64, balloon_height: F64) {
 }
 
 // The sun is endlessly far off, so it's put where the balloon's line to it leaves the view.
-fn paint_sun(frame: Frame, from_x: F64, from_height: F64) {
-  Frame { pen, camera, light, .. } = frame
+pub fn sun_position(frame: Frame, from_x: F64, from_height: F64) -> (F64, F64) {
   lean = frame.lean()
-  var climb = 896.0 - from_height
+  var climb = highest_sun - from_height
   if lean < 0.0 {
-    climb = min(climb, max(from_x - camera.left - 90.0, 320.0) / -lean)
+    climb = min(climb, max(from_x - frame.camera.left - 90.0, 320.0) / -lean)
   }
 
-  (x, y) = (from_x + lean * climb, -from_height - climb)
+  (from_x + lean * climb, -from_height - climb)
+}
 
+fn paint_sun(frame: Frame, from_x: F64, from_height: F64) {
+  Frame { pen, light, .. } = frame
+  (x, y) = sun_position(frame, from_x, from_height)
   reach = 330.0 + 260.0 * light.dusk
   glow = pen.create_radial_gradient(x, y, sun_radius, x, y, reach)
   glow.add_color_stop(0, light.sun.css(opacity: 0.85))

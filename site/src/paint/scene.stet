@@ -7,6 +7,7 @@ import ./brush { Frame }
 import ./camera { Camera, meters }
 import ./color { Light }
 import ./craft
+import ./guides
 import ./hills
 import ./villages
 import ./weather
@@ -25,5 +26,6 @@ pub fn paint(canvas: HTMLCanvasElement, day: Day, lag: F64) {
   villages.paint(frame, day)
   weather.paint_shadows(frame, day.world)
   weather.paint_clouds(frame, day.world.clouds)
+  if not day.is_over() { guides.paint(frame, day, x, height) }
   craft.paint(frame, day.balloon, day.world.land, x, height, day.is_sunlit())
 }
