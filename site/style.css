@@ -55,6 +55,8 @@ main { position: relative; height: 100dvh; overflow: hidden; color: var(--ink) }
   white-space: nowrap;
 }
 
+.tally [role="timer"] { min-width: 5ch }
+.tally progress { --primary: #e39b1b; width: clamp(2rem, 9vw, 7rem); margin-right: 0.3rem }
 .tools { display: flex; gap: 0.4rem; pointer-events: auto }
 
 .airmail {
@@ -84,22 +86,6 @@ main { position: relative; height: 100dvh; overflow: hidden; color: var(--ink) }
 .notice :is(h1, h2) { margin: 0; font-size: 2.3rem; font-style: italic; line-height: 1.1 }
 .notice p { margin: 0.7rem 0 0; font-size: 1rem }
 .notice .prompt { color: var(--post-red) }
-
-.dock { padding: 0.7rem 1.25rem; background: var(--paper) }
-
-.anchor {
-  width: 13rem;
-  height: 3.4rem;
-  border: 0;
-  border-radius: 2rem;
-  background: var(--post-red);
-  box-shadow: 0 4px 0 #7d2a1e;
-  color: white;
-  font-size: 1.1rem;
-  touch-action: none;
-}
-
-.anchor[aria-pressed="true"] { background: var(--post-blue); box-shadow: none; translate: 0 4px }
 
 @media (width < 48rem) and (orientation: portrait) {
   .notice { left: 1rem; width: calc(100% - 2rem); padding: 1rem }

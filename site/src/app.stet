@@ -3,9 +3,10 @@ import browser
 import icons { Icon }
 import widgets/shortcuts
 import widgets/tooltips
+import ./dock { Dock }
 import ./game
 import ./paint/scene
-import ./rules/sun { clock_time }
+import ./rules/sun { clock_time, sunset }
 
 type Command = pause
 
@@ -58,12 +59,7 @@ view Page() {
         aria-label="A black balloon among hills, under drifting clouds"
         on.mount={await keep_painting(element)}
       ></canvas>
-      <div class="dock">
-        <button class="anchor" aria-pressed={game.is_holding}>
-          <Icon name={icons.anchor}/>
-          if game.is_holding { "Let go to drift" } else { "Hold to anchor" }
-        </button>
-      </div>
+      <Dock/>
       if game.phase == :ready { <Welcome/> }
       if game.phase == :paused { <Paused/> }
     </div>
@@ -74,7 +70,7 @@ view Page() {
 
 view TopBar() {
   <header class="top-bar">
-    <p class="tally"><span role="timer">{clock_time(game.day.tick)}</span></p>
+    <Tally/>
     <div class="tools">
       if game.phase == :paused {
         <button
@@ -98,6 +94,21 @@ view TopBar() {
       </button>
     </div>
   </header>
+}
+
+view Tally() {
+  live time = clock_time(game.day.tick)
+  live daylight_percent = (sunset - game.day.tick) * 100 / sunset
+
+  <p class="tally">
+    <span role="timer">{@time}</span>
+    <progress aria-label="Daylight left" max="100" value={@daylight_percent}></progress>
+    <Icon name={icons.mail_check}/>
+    <span class="sr-only">"Delivered"</span>
+    <span class="delivered">
+      "{game.day.mail.delivered_count()} of {game.day.mail.letters.size}"
+    </span>
+  </p>
 }
 
 view Welcome() {

@@ -1,16 +1,9 @@
-import test_tabs { BrowserTab, css, open_tab, role, wait }
+import test_tabs { BrowserTab, css, wait }
+import ./playing { clock, open_game }
 
 with test_tabs
 
-fn open_game() -> BrowserTab {
-  tab = open_tab("/")
-  tab.set_frame_rate(10)
-  tab
-}
-
 fn is_holding(tab: BrowserTab) -> Bool { tab.attribute(css(".anchor"), "aria-pressed") == "true" }
-
-fn clock(tab: BrowserTab) -> Text { tab.texts(role(:timer)).join("") }
 
 test "the page paints a blue sky over green hills" {
   tab = open_game()
@@ -23,7 +16,7 @@ test "the day waits for the first hold, and then four minutes pass each second" 
   wait(2s)
   expect clock(tab) == "7:00" and tab.is_visible("Mail by Sunshine")
   tab.key_down("space")
-  wait(2200ms)
+  wait(2150ms)
   expect clock(tab) == "7:08" and not tab.is_visible("Mail by Sunshine")
 }
 

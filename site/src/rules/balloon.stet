@@ -5,6 +5,7 @@ import ./world { World, is_clear }
 
 pub const full_warmth = 100_000
 pub type Warmth = Int where 0 <= it <= full_warmth
+const morning_warmth = 85_000
 
 pub const rope_length = 125 * meter
 pub type Rope = Int where 0 <= it <= rope_length
@@ -19,7 +20,7 @@ const mooring = Point { x: 16 * meter, y: 34 * meter }
 const rope_speed = 600
 const winch_speed = 90
 const anchor_drag = 38
-const hard_landing = 22
+pub const hard_landing = 22
 
 // After a hard landing, it takes this long to shake out the envelope.
 pub const collapse_ticks = 5 * ticks_per_second
@@ -37,7 +38,7 @@ pub data Balloon {
 
 pub fn Balloon.moored_at(grip: Point) -> Balloon {
   basket = Point { x: grip.x, y: grip.y + mooring.y }
-  Balloon { basket, warmth: warmth_to_float(basket.y), rope: rope_length, grip }
+  Balloon { basket, warmth: morning_warmth, rope: rope_length, grip }
 }
 
 pub fn Balloon.envelope(self) -> Point { Point { x: @basket.x, y: @basket.y + envelope_height } }

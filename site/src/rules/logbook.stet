@@ -6,6 +6,9 @@ import ./village { Village }
 
 const ticks_per_sample = 4
 
+// A shuffle along one hilltop isn't a hop, but a whole lap back to it is.
+pub const shortest_hop = 4 * hilltop_reach
+
 pub data Sample { at: Point, warmth: Warmth }
 pub data Arrival { village: Village, tick: Tick, delivered: Int }
 
@@ -50,8 +53,7 @@ pub fn Logbook.record(edit self, tick: Tick, balloon: Balloon, village: Village?
   @current.extend(tick, balloon)
   here = village else return
 
-  // A shuffle along one hilltop isn't a hop, but a whole lap back to it is.
-  if here != @current.from or balloon.basket.x - @current.start().x > 4 * hilltop_reach {
+  if here != @current.from or balloon.basket.x - @current.start().x > shortest_hop {
     @finished.push(Hop { ..@current, arrival: Arrival { village: here, tick, delivered } })
   }
 

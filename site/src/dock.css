@@ -1,0 +1,115 @@
+.dock {
+  display: grid;
+  grid-template: "gauge advice mailbag" auto "gauge anchor mailbag" auto / 1fr minmax(0, 31rem) 1fr;
+  align-items: center;
+  gap: 0.35rem 1rem;
+  padding: 0.5rem 1.5rem 0.9rem;
+  background: var(--paper);
+}
+
+p { margin: 0 }
+
+.advice {
+  grid-area: advice;
+  display: grid;
+  place-items: center;
+  height: 1.6rem;
+  font: italic 1.1rem / 1.1 var(--font-heading);
+  text-align: center;
+}
+
+.advice.urgent { color: var(--post-red); font-weight: bold }
+
+.anchor {
+  grid-area: anchor;
+  justify-self: center;
+  width: 16rem;
+  height: 3rem;
+  border: 0;
+  border-radius: 2rem;
+  background: var(--post-red);
+  box-shadow: 0 4px 0 #7d2a1e;
+  color: white;
+  font-size: 1.1rem;
+  touch-action: none;
+}
+
+.anchor[aria-pressed="true"] { background: var(--post-blue); box-shadow: none; translate: 0 4px }
+
+.gauge { grid-area: gauge; max-width: 19rem; padding-bottom: 1rem }
+.gauge p { display: flex; justify-content: space-between; gap: 1rem; font-weight: 600; white-space: nowrap }
+.sunshine { display: flex; align-items: center; gap: 0.35rem; color: var(--post-blue) }
+.sunlit .sunshine { color: #a85a00 }
+.warmth { font-variant-numeric: tabular-nums }
+
+.scale {
+  position: relative;
+  height: 0.9rem;
+  margin-top: 0.35rem;
+  border-radius: 0.3rem;
+  background: linear-gradient(to right, #24358c, #3f8fd6 35%, #f0b429 60%, #e8622a 78%, #a8122e);
+}
+
+.unfilled { position: absolute; inset: 0 0 0 auto; border-radius: 0 0.3rem 0.3rem 0; background: var(--paper-edge) }
+
+.float-mark {
+  position: absolute;
+  top: -0.15rem;
+  padding-top: 1.15rem;
+  translate: -50%;
+  background: linear-gradient(var(--ink) 0 0) top / 2px 1.2rem no-repeat;
+  color: var(--faded-ink);
+  font-size: 0.75rem;
+}
+
+.mailbag { grid-area: mailbag; justify-self: end }
+.mailbag p { margin-bottom: 0.35rem; font-weight: 600 }
+ul { display: flex; gap: 0.4rem; margin: 0; padding: 0; list-style: none }
+
+li {
+  position: relative;
+  display: grid;
+  place-items: center;
+  width: 2.8rem;
+  height: 2rem;
+  margin: 0;
+  border: 1px dashed;
+  border-radius: 0.25rem;
+}
+
+li.filled { background: currentColor }
+li.filled span { color: white }
+li.next { outline: 2px solid var(--ink); outline-offset: 1px }
+
+/* A dot marks a village that still has letters to collect. */
+li.waiting::after {
+  content: "";
+  position: absolute;
+  bottom: -0.7rem;
+  width: 0.35rem;
+  height: 0.35rem;
+  border-radius: 50%;
+  background: currentColor;
+}
+
+@media (width < 48rem) and (orientation: portrait) {
+  .dock { grid-template: "advice" "gauge" "mailbag" "anchor" / 1fr; padding-inline: 1rem }
+  .advice { height: 2.4rem }
+  .gauge { max-width: none }
+  .mailbag { justify-self: center; margin: 0.2rem 0 0.8rem }
+  .mailbag p { display: none }
+  .anchor { width: 100% }
+}
+
+@media (width < 60rem) and (orientation: landscape) {
+  .dock {
+    grid-template: "advice advice advice" "gauge anchor mailbag" / 1fr auto 1fr;
+    gap: 0 1rem;
+    padding: 0.1rem 1rem 0.3rem;
+  }
+
+  .anchor { width: 10.5rem; height: 2.5rem; font-size: 0.95rem }
+  .mailbag p { display: none }
+  ul { gap: 0.25rem }
+  li { width: 2.1rem }
+}

@@ -1,0 +1,36 @@
+import test_tabs { css }
+import ./playing { Session }
+
+with test_tabs
+
+// On day 1, Applegarth writes to B, C and E, and Bellcombe to C, E and F.
+test "the instruments follow a hop from Applegarth to Bellcombe" {
+  var session = Session(1)
+  tab = copy session.tab
+  expect tab.texts(css(".advice"))
+    == ["Anchored at Applegarth. Let go when the dots cross the valley."]
+  expect tab.texts(css(".mailbag li")) == ["A 0", "B 1", "C 1", "D 0", "E 1", "F 0"]
+  expect tab.texts(css(".mailbag .next")) == ["B 1"] and tab.count(css(".waiting")) == 5
+  expect tab.texts(css(".delivered")) == ["0 of 18"]
+
+  session.play_until(:patient, day => day.anchored_at() == :bellcombe)
+  expect tab.has_text(css(".advice"), "Anchored at Bellcombe.")
+  expect tab.texts(css(".mailbag li")) == ["A 0", "B 0", "C 2", "D 0", "E 2", "F 1"]
+  expect tab.texts(css(".mailbag .next")) == ["C 2"] and tab.count(css(".waiting")) == 4
+  expect tab.texts(css(".delivered")) == ["1 of 18"]
+}
+
+test "the gauge shows the warmth, what it takes to float, and whether the sun is out" {
+  var session = Session(1)
+  tab = copy session.tab
+  for (is_sunlit, words) in [(true, "In sunshine"), (false, "In shadow")] {
+    earliest = session.day.tick + 100
+    session.play_until(:hasty, day => day.tick > earliest and day.is_sunlit() == is_sunlit)
+    craft = session.day.balloon
+    expect tab.texts(css(".sunshine")) == [words]
+    expect tab.texts(css(".warmth")) == ["{craft.warmth / 1000}% warm"]
+    (scale, mark) = (tab.bounding_box(css(".scale")), tab.bounding_box(css(".float-mark")))
+    shown = 100.0 * (mark.x + mark.width / 2.0 - scale.x) / scale.width
+    expect shown.round() == F64(warmth_to_float(craft.basket.y) / 1000)
+  }
+}

@@ -1,0 +1,41 @@
+// Helpers for playing the page.
+import test_tabs { BrowserTab, open_tab, role, wait }
+import ./rules/day { Day }
+import ./rules/pilots { Pilot }
+import ./rules/sun { clock_time }
+
+pub fn open_game(address: Str = "/?day=1") -> BrowserTab {
+  tab = open_tab(address)
+  tab.set_frame_rate(4)
+  tab
+}
+
+pub fn clock(tab: BrowserTab) -> Text { tab.texts(role(:timer)).join("") }
+
+// A page, and a copy of its day that's given the same presses, to compare it with.
+pub data Session { tab: BrowserTab, day: Day, is_holding: Bool = true }
+
+pub fn Session.new(number: Int) -> Session {
+  tab = open_game(address: "/?day={number}")
+  wait(100ms)
+  tab.key_down("space")
+  Session { tab, day: Day.generate(number) }
+}
+
+// The pilot decides once a frame, which is every ten ticks.
+pub fn Session.play_until(edit self, pilot: Pilot, is_done: fn(Day) -> Bool) {
+  var frames = 0
+  while not is_done(@day) and not @day.is_over() {
+    if pilot.holds(@day) != @is_holding {
+      wait(250ms * replace(edit frames, 0))
+      @is_holding = not @is_holding
+      if @is_holding { @tab.key_down("space") } else { @tab.key_up("space") }
+    }
+
+    for _ in 0..10 { @day.step(@is_holding) }
+    frames += 1
+  }
+
+  wait(250ms * frames)
+  if not @day.is_over() { expect clock(@tab) == clock_time(@day.tick) }
+}

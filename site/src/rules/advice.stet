@@ -1,0 +1,52 @@
+// One line that tells the player what's happening, and what the button can do about it.
+import ./balloon { hard_landing, rope_length, warmth_to_float }
+import ./day { Day }
+import ./land { hilltop_reach, meter }
+import ./logbook { shortest_hop }
+import ./sun { ticks_per_second }
+import ./village { Village }
+
+pub data Advice { text: Text, is_urgent: Bool = false }
+
+// The next hilltop that there's still a chance of catching, not counting the one just left.
+pub fn heading(today: Day) -> Village {
+  x = today.balloon.grip?.x else today.balloon.basket.x
+  today.world.land.next_village(max(x, today.logbook.current.start().x + shortest_hop))
+}
+
+pub fn for_day(today: Day) -> Advice {
+  if today.mail.is_all_delivered() {
+    Advice { text: "Every letter is delivered. Enjoy the sunset." }
+  } else if today.balloon.collapsed_for > 0 {
+    Advice { text: "You came down cold. Shaking out the balloon…" }
+  } else if today.balloon.grip is not none {
+    at_anchor(today)
+  } else {
+    adrift(today)
+  }
+}
+
+fn at_anchor(today: Day) -> Advice {
+  place = today.anchored_at().map(here => "at {here.title}") else "short of {heading(today).title}"
+  is_warm = today.balloon.warmth > warmth_to_float(today.balloon.basket.y)
+  plan = if is_warm { "Let go when the dots cross the valley." } else { "Hold on and warm up." }
+  Advice { text: "Anchored {place}. {plan}" }
+}
+
+fn adrift(today: Day) -> Advice {
+  (ground, basket, climb) = (today.world.land, today.balloon.basket, today.balloon.climb)
+  next = heading(today)
+  clearance = basket.y - ground.height_at(basket.x)
+  to_go = ground.distance_past(next, basket.x) - 2 * hilltop_reach
+  if to_go <= 0 and clearance <= rope_length {
+    Advice { text: "Over {next.title}. Hold now!", is_urgent: true }
+  } else if to_go < 300 * meter and basket.y > ground.summit(next).y + rope_length {
+    Advice { text: "Too high for the rope at {next.title}. Hold to sink." }
+  } else if climb <= -hard_landing and clearance < -climb * 2 * ticks_per_second {
+    Advice { text: "Sinking fast! Hold to catch the ground.", is_urgent: true }
+  } else if clearance == 0 {
+    Advice { text: "On the ground, until the sun lifts you." }
+  } else {
+    Advice { text: "Drifting toward {next.title}." }
+  }
+}
