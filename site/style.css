@@ -10,6 +10,9 @@
   --faded-ink: #675f58;
   --post-red: #b8402f;
   --post-blue: #2f5590;
+
+  /* The map paints with the same scale, in paint/color.stet. */
+  --warmth-scale: linear-gradient(to right, #24358c, #3f8fd6 45%, #f0b429 62%, #e8622a 80%, #a8122e);
 }
 
 main { position: relative; height: 100dvh; overflow: hidden; color: var(--ink) }
@@ -56,7 +59,7 @@ main { position: relative; height: 100dvh; overflow: hidden; color: var(--ink) }
 }
 
 .tally [role="timer"] { min-width: 5ch }
-.tally progress { --primary: #e39b1b; width: clamp(2rem, 9vw, 7rem); margin-right: 0.3rem }
+.tally progress { width: clamp(2rem, 9vw, 7rem); margin-right: 0.3rem }
 .tools { display: flex; gap: 0.4rem; pointer-events: auto }
 
 .airmail {

@@ -6,6 +6,7 @@ import widgets/tooltips
 import ./dock { Dock }
 import ./game
 import ./paint/scene
+import ./postcard { Postcard }
 import ./rules/sun { clock_time, sunset }
 
 type Command = pause
@@ -59,11 +60,11 @@ view Page() {
         aria-label="A black balloon among hills, under drifting clouds"
         on.mount={await keep_painting(element)}
       ></canvas>
-      <Dock/>
+      if game.phase != :over { <Dock/> }
       if game.phase == :ready { <Welcome/> }
       if game.phase == :paused { <Paused/> }
     </div>
-    <TopBar/>
+    if game.phase == :over { <Postcard/> } else { <TopBar/> }
     <tooltips.Tooltips/>
   </main>
 }

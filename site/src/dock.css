@@ -47,7 +47,7 @@ p { margin: 0 }
   height: 0.9rem;
   margin-top: 0.35rem;
   border-radius: 0.3rem;
-  background: linear-gradient(to right, #24358c, #3f8fd6 35%, #f0b429 60%, #e8622a 78%, #a8122e);
+  background: var(--warmth-scale);
 }
 
 .unfilled { position: absolute; inset: 0 0 0 auto; border-radius: 0 0.3rem 0.3rem 0; background: var(--paper-edge) }

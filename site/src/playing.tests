@@ -39,3 +39,14 @@ pub fn Session.play_until(edit self, pilot: Pilot, is_done: fn(Day) -> Bool) {
   wait(250ms * frames)
   if not @day.is_over() { expect clock(@tab) == clock_time(@day.tick) }
 }
+
+// The day is played in a small window, which is much quicker to paint.
+pub fn play_whole_day(number: Int, pilot: Pilot) -> Session {
+  var session = Session(number)
+  session.tab.set_reduced_motion(true)
+  session.tab.resize(320, 480)
+  session.play_until(pilot, _ => false)
+  session.tab.resize(1280, 800)
+  wait(1s)
+  session
+}

@@ -32,6 +32,12 @@ pub fn prepare(canvas: HTMLCanvasElement) -> Pen? {
   pen
 }
 
+// From here on, the pen measures in the world's meters.
+pub fn aim(pen: Pen, camera: Camera) {
+  pen.scale(camera.pixels_per_meter, camera.pixels_per_meter)
+  pen.translate(-camera.left, camera.top)
+}
+
 // A number from 0 to 1 that looks random, but is the same on every frame.
 pub fn scatter(index: Int, salt: Int) -> F64 {
   ((F64(index) * 12.9898 + F64(salt) * 78.233).sin() * 43_758.5453).floor_mod(1.0)

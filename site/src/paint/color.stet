@@ -1,4 +1,5 @@
 // Colors, and how the light changes them through the day.
+import ../rules/balloon { Warmth, percent }
 import ../rules/sun { Tick, sunset }
 import ../rules/village { Village }
 
@@ -36,6 +37,12 @@ pub table color_of(village: Village) -> Literal {
   :four_sails  => "#b53a7d"
 }
 
+// The gauge and the map's key show the same scale, as --warmth-scale in style.css.
+pub fn warmth_color(warmth: Warmth) -> Color {
+  colors = [0x24358c, 0x3f8fd6, 0xf0b429, 0xe8622a, 0xa8122e]
+  blend([0.0, 45.0, 62.0, 80.0, 100.0], colors, F64(percent(warmth)))
+}
+
 pub data Light {
   zenith: Color,
   horizon: Color,
@@ -43,6 +50,7 @@ pub data Light {
   mountains: Color,
   cloud_top: Color,
   cloud_base: Color,
+  shade: Color,
   // This goes from 0 in the afternoon to 1 at sunset.
   dusk: F64,
 }
@@ -58,6 +66,7 @@ pub fn Light.at(tick: Tick) -> Light {
     mountains: blend(stops, [0x6f9fae, 0x5fa0ac, 0x669fa6, 0x8a8896, 0x6a4c78], time),
     cloud_top: blend(stops, [0xfffaf0, 0xffffff, 0xffffff, 0xfff0d8, 0xf3b9b0], time),
     cloud_base: blend(stops, [0xdcdcea, 0xd3e1f0, 0xd6dfee, 0xecc3b4, 0xa9769a], time),
+    shade: blend(stops, [0x1c3e8a, 0x1c3e8a, 0x1c3e8a, 0x45408c, 0x70437f], time),
     dusk: ((time - 0.76) / 0.24).clamp(0.0, 1.0).powi(2),
   }
 }

@@ -17,8 +17,7 @@ pub fn paint(canvas: HTMLCanvasElement, day: Day, lag: F64) {
   x = meters(day.balloon.basket.x) - lag * meters(day.balloon.drift)
   height = meters(day.balloon.basket.y) - lag * meters(day.balloon.climb)
   camera = Camera.following(x, F64(canvas.client_width), F64(canvas.client_height))
-  pen.scale(camera.pixels_per_meter, camera.pixels_per_meter)
-  pen.translate(-camera.left, camera.top)
+  brush.aim(pen, camera)
 
   frame = Frame { pen, camera, light: Light.at(day.tick), tick: day.tick, lag }
   backdrop.paint(frame, x, height + meters(envelope_height))

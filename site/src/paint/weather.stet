@@ -8,7 +8,7 @@ import ../rules/world { World }
 import ./brush { Frame, Pen, fade, polygon, scatter }
 import ./camera { meters }
 
-const shade = "rgb(28 62 138 / 0.25)"
+fn shade(frame: Frame) -> Text { frame.light.shade.css(opacity: 0.25) }
 
 fn middles(frame: Frame, cloud: Cloud, margin: F64) -> List<F64> {
   middle = meters(cloud.middle(frame.tick)) - frame.lag * meters(cloud.layer.speed)
@@ -31,7 +31,7 @@ fn paint_cloud_shadow(frame: Frame, cloud: Cloud) {
   far_height = base + (top - base) * (2.0 * (lean.abs() - 1.0)).clamp(0.0, 1.0)
   (left_height, right_height) = if lean > 0.0 { (far_height, base) } else { (base, far_height) }
   for x in middles(frame, cloud, lean.abs() * top) {
-    polygon(frame.pen, shade, [
+    polygon(frame.pen, shade(frame), [
       (x + left, 0.0),
       (x + left + lean * left_height, -left_height),
       (x + right + lean * right_height, -right_height),
@@ -55,7 +55,7 @@ fn paint_hill_shadows(frame: Frame, ground: Land) {
     lower.push((F64(post) * gap, 0.6 * (ray - height) - height))
   }
 
-  polygon(frame.pen, shade, upper + lower.reversed())
+  polygon(frame.pen, shade(frame), upper + lower.reversed())
 }
 
 pub fn paint_clouds(frame: Frame, all: [Cloud]) {
