@@ -40,11 +40,15 @@ pub fn Session.play_until(edit self, pilot: Pilot, is_done: fn(Day) -> Bool) {
   if not @day.is_over() { expect clock(@tab) == clock_time(@day.tick) }
 }
 
-// The day is played in a small window, which is much quicker to paint.
+// A small window is much quicker to paint.
+pub fn Session.shrink(self) {
+  @tab.set_reduced_motion(true)
+  @tab.resize(320, 480)
+}
+
 pub fn play_whole_day(number: Int, pilot: Pilot) -> Session {
   var session = Session(number)
-  session.tab.set_reduced_motion(true)
-  session.tab.resize(320, 480)
+  session.shrink()
   session.play_until(pilot, _ => false)
   session.tab.resize(1280, 800)
   wait(1s)

@@ -3,6 +3,7 @@ import browser
 import icons { Icon }
 import ./game
 import ./paint/map { paint_panel, panel_length, panels_per_lap }
+import ./records { HopLog, Letters }
 
 table verdict(delivered: Int) -> Str {
   0       => "The post can wait until tomorrow"
@@ -36,6 +37,8 @@ pub view Postcard() {
           <Icon name={icons.rotate_ccw}/>"Fly this day again"
         </button>
       </div>
+      <Letters letters={game.day.mail.letters}/>
+      <HopLog hops={game.day.logbook.hops()}/>
     </article>
   </div>
 }

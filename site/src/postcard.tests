@@ -1,5 +1,5 @@
 import test_tabs { BrowserTab, TestColor, css, wait }
-import ./playing { clock, play_whole_day }
+import ./playing { Session, clock, play_whole_day }
 import ./rules/land { Point, lap_length, meter }
 
 with test_tabs
@@ -39,8 +39,33 @@ test "the map shows where the balloon went, how warm it was, and what it deliver
     }
   }
 
+  expect tab.texts(css("tbody tr > :nth-child(4)"))
+    == day.logbook.hops().map(hop => "{hop.collapses.size}")
+  expect tab.has_text(css("tbody tr:last-child"), "9. Castle Crag into the dusk")
+
+  // Someone who's still working the anchor doesn't dismiss the postcard.
   if session.is_holding { tab.key_up("space") }
   tab.press("space")
   tab.click("Fly this day again")
   expect clock(tab) == "7:00" and tab.texts(css(".delivered")) == ["0 of 18"]
+}
+
+// On day 1, Applegarth writes to B, C and E, and Bellcombe to C, E and F.
+test "after a single hop, the postcard accounts for every letter, and fits a small phone" {
+  set_time_limit(5m)
+  var session = Session(1)
+  session.shrink()
+  session.play_until(:patient, day => day.anchored_at() == :bellcombe)
+  wait(3m)
+  tab = session.tab
+  expect tab.texts(css("h1")) == ["A few happy doorsteps"]
+  expect tab.texts(css(".stamp")) == ["1 of 18 delivered"]
+
+  // That hop left at tick 60 and arrived at 475, and its warmth ranged from 41,264 to 78,390.
+  expect tab.texts(css("tbody tr")) == ["1. Applegarth to Bellcombe 7:06 to 7:47 41–78% 0 1"]
+  expect tab.texts(css(".pigeonhole:nth-child(2) :is(h3, li)"))
+    == ["For Bellcombe", "Advice about bees Delivered at 7:47", "A lost mitten Left at Four Sails"]
+  expect tab.count(css("li"), showing: "Still in the bag") == 5
+  expect tab.count(css("li"), showing: "Left at") == 12
+  expect not tab.overflows_horizontally(css(".evening"))
 }
