@@ -32,35 +32,11 @@ main { position: relative; height: 100dvh; overflow: hidden; color: var(--ink) }
 
 #sky { display: block; width: 100%; height: 100% }
 
-.top-bar {
-  position: absolute;
-  inset: 0.75rem 0.75rem auto;
-  display: flex;
-  justify-content: space-between;
-  pointer-events: none;
-}
-
-.tally, .tools button {
-  background: rgb(253 246 227 / 0.9);
-  border: 0;
-  border-radius: 2rem;
-  box-shadow: 0 1px 4px rgb(20 30 60 / 0.2);
-}
-
-.tally {
-  display: flex;
-  align-items: center;
-  gap: 0.4rem;
-  margin: 0;
-  padding: 0 0.9rem;
-  font-weight: 600;
-  font-variant-numeric: tabular-nums;
-  white-space: nowrap;
-}
-
-.tally [role="timer"] { min-width: 5ch }
-.tally progress { width: clamp(2rem, 9vw, 7rem); margin-right: 0.3rem }
-.tools { display: flex; gap: 0.4rem; pointer-events: auto }
+/* A toast mustn't swallow a press that's meant for the anchor. */
+.toasts { --toasts-inset: 3.5rem auto auto 0.75rem }
+.toasts, .toast { pointer-events: none }
+.toast { background: var(--paper) }
+.toast button { display: none }
 
 .airmail {
   border: 7px solid transparent;
@@ -88,6 +64,7 @@ main { position: relative; height: 100dvh; overflow: hidden; color: var(--ink) }
 
 .notice :is(h1, h2) { margin: 0; font-size: 2.3rem; font-style: italic; line-height: 1.1 }
 .notice p { margin: 0.7rem 0 0; font-size: 1rem }
+.notice button { margin-top: 1rem; pointer-events: auto }
 .notice .prompt { color: var(--post-red) }
 
 @media (width < 48rem) and (orientation: portrait) {

@@ -1,17 +1,21 @@
 // The page: the sky, the controls around it, and the keys.
 import browser
-import icons { Icon }
 import widgets/shortcuts
+import widgets/toasts
 import widgets/tooltips
 import ./dock { Dock }
 import ./game
 import ./paint/scene
 import ./postcard { Postcard }
-import ./rules/sun { clock_time, sunset }
+import ./sound
+import ./top_bar { TopBar }
 
-type Command = pause
+type Command = pause | toggle_sound
 
-const commands = [shortcuts.Command { id: Command.pause, label: "Pause", keys: "p" }]
+const commands = [
+  shortcuts.Command { id: Command.pause, label: "Pause", keys: "p" },
+  shortcuts.Command { id: Command.toggle_sound, label: "Sound on or off", keys: "m" },
+]
 
 var listener = shortcuts.Listener()
 
@@ -26,6 +30,7 @@ fn press_key(event: KeyEvent) {
   } else if @listener.press(event, commands) is some(command) {
     match command {
       :pause => game.pause()
+      :toggle_sound => sound.toggle()
     }
   }
 }
@@ -65,51 +70,9 @@ view Page() {
       if game.phase == :paused { <Paused/> }
     </div>
     if game.phase == :over { <Postcard/> } else { <TopBar/> }
+    <toasts.ToastList/>
     <tooltips.Tooltips/>
   </main>
-}
-
-view TopBar() {
-  <header class="top-bar">
-    <Tally/>
-    <div class="tools">
-      if game.phase == :paused {
-        <button
-          class="icon"
-          aria-label="Start the day again"
-          data-tip="Start the day again"
-          on.click={game.start_again()}
-        >
-          <Icon name={icons.rotate_ccw}/>
-        </button>
-      }
-      <button
-        class="icon"
-        aria-label="Pause"
-        data-tip="Pause"
-        data-tip-keys="P"
-        disabled={game.phase != :playing}
-        on.click={game.pause()}
-      >
-        <Icon name={icons.pause}/>
-      </button>
-    </div>
-  </header>
-}
-
-view Tally() {
-  live time = clock_time(game.day.tick)
-  live daylight_percent = (sunset - game.day.tick) * 100 / sunset
-
-  <p class="tally">
-    <span role="timer">{@time}</span>
-    <progress aria-label="Daylight left" max="100" value={@daylight_percent}></progress>
-    <Icon name={icons.mail_check}/>
-    <span class="sr-only">"Delivered"</span>
-    <span class="delivered">
-      "{game.day.mail.delivered_count()} of {game.day.mail.letters.size}"
-    </span>
-  </p>
 }
 
 view Welcome() {
@@ -128,5 +91,8 @@ view Paused() {
   <section class="notice airmail">
     <h2>"Paused"</h2>
     <p class="prompt">"Press and " <strong>"hold"</strong> " to carry on"</p>
+    <button on.pointerdown={event.stop_propagation()} on.click={game.start_again()}>
+      "Start the day again"
+    </button>
   </section>
 }

@@ -73,3 +73,14 @@ test "a key that's still down doesn't undo a pause, and a paused day can be star
   tab.click("Start the day again")
   expect clock(tab) == "7:00" and tab.is_visible("Mail by Sunshine")
 }
+
+test "the sound stays off after a reload, and Space doesn't press its button" {
+  tab = open_game()
+  tab.click("Turn the sound off")
+  expect tab.is_visible("Mail by Sunshine")
+  tab.press("space")
+  tab.reload()
+  expect tab.is_visible("Turn the sound on")
+  tab.press("m")
+  expect tab.is_visible("Turn the sound off")
+}

@@ -1,4 +1,4 @@
-import test_tabs { css }
+import test_tabs { css, wait }
 import ./playing { Session }
 
 with test_tabs
@@ -15,9 +15,18 @@ test "the instruments follow a hop from Applegarth to Bellcombe" {
 
   session.play_until(:patient, day => day.anchored_at() == :bellcombe)
   expect tab.has_text(css(".advice"), "Anchored at Bellcombe.")
+  expect tab.texts(css(".toast")) == ["Delivered to Bellcombe: advice about bees."]
   expect tab.texts(css(".mailbag li")) == ["A 0", "B 0", "C 2", "D 0", "E 2", "F 1"]
   expect tab.texts(css(".mailbag .next")) == ["C 2"] and tab.count(css(".waiting")) == 4
   expect tab.texts(css(".delivered")) == ["1 of 18"]
+
+  // Catching the same hilltop again delivers nothing more.
+  tab.key_up("space")
+  wait(250ms)
+  tab.key_down("space")
+  wait(1s)
+  expect tab.has_text(css(".advice"), "Anchored at Bellcombe.")
+  expect tab.texts(css(".delivered")) == ["1 of 18"] and tab.count(css(".toast")) == 1
 }
 
 test "the gauge shows the warmth, what it takes to float, and whether the sun is out" {

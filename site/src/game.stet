@@ -1,11 +1,17 @@
 // The day that's being played, the one button, and the clock that drives them.
+import widgets/toasts
 import ./rules/day { Day }
+import ./rules/logbook { Arrival }
 import ./rules/sun { ticks_per_second }
+import ./sound
 
 const milliseconds_per_tick = 1000.0 / F64(ticks_per_second)
 
 // A longer gap between frames is a stall, and nobody should lose a hilltop to it.
 const longest_frame = 250.0
+
+// Once the last letter is delivered, the anchor stays down and the rest of the day hurries by.
+const time_lapse = 8.0
 
 pub type Phase = ready | playing | paused | over
 
@@ -43,16 +49,37 @@ pub fn start_again() {
   @lag = 0.0
 }
 
+fn advance() {
+  was_anchored = @day.balloon.grip is not none
+  was_collapsed = @day.balloon.collapsed_for > 0
+  hops_before = @day.logbook.finished.size
+  @day.step(@is_holding or @day.mail.is_all_delivered())
+
+  if @day.balloon.grip is not none and not was_anchored { sound.play_catch() }
+  if @day.balloon.collapsed_for > 0 and not was_collapsed { sound.play_collapse() }
+  if @day.logbook.finished.get(hops_before)?.arrival is some(arrival) { announce(arrival) }
+}
+
+fn announce(arrival: Arrival) {
+  Arrival { village, tick, .. } = arrival
+  letters = @day.mail.letters.filter(letter => letter.stage == :delivered(village, tick))
+  if letters.is_empty() { return }
+  sound.play_delivery(letters.size)
+  contents = letters.map(letter => letter.contents.lower_ascii()).join(", ")
+  toasts.show("Delivered to {village.title}: {contents}.", kind: :success)
+}
+
 task play {
   run while @phase == :playing
 
   var last_frame = await Window.next_frame()
   while not @day.is_over() {
     now = await Window.next_frame()
-    @lag -= min(now - last_frame, longest_frame) / milliseconds_per_tick
+    speed = if @day.mail.is_all_delivered() { time_lapse } else { 1.0 }
+    @lag -= speed * min(now - last_frame, longest_frame) / milliseconds_per_tick
     last_frame = now
     while @lag < 0.0 {
-      @day.step(@is_holding)
+      advance()
       @lag += 1.0
     }
   }

@@ -79,8 +79,8 @@ fn paint_number(pen: Pen, hop: Hop, number: Int) {
 // The letters that a hop delivered, and the time, are shown inside the hill where it ended.
 fn paint_arrival(pen: Pen, hop: Hop, ground: Land) {
   arrival = hop.arrival else return
-  summit = ground.summit(arrival.village)
-  x = meters(hop.end().x.floor_div(lap_length) * lap_length + summit.x)
+  summit = ground.summit_on_lap(arrival.village, hop.end().x)
+  x = meters(summit.x)
   color = color_of(arrival.village)
   disc(pen, color, meters(hop.end().x), -meters(summit.y), 13.0)
   line(pen, color, 5.0, [hop.end().y, summit.y].map(y => (meters(hop.end().x), -meters(y))))

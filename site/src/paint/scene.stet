@@ -7,6 +7,7 @@ import ./brush { Frame }
 import ./camera { Camera, meters }
 import ./color { Light }
 import ./craft
+import ./delivery
 import ./guides
 import ./hills
 import ./villages
@@ -27,4 +28,5 @@ pub fn paint(canvas: HTMLCanvasElement, day: Day, lag: F64) {
   weather.paint_clouds(frame, day.world.clouds)
   if not day.is_over() { guides.paint(frame, day, x, height) }
   craft.paint(frame, day.balloon, day.world.land, x, height, day.is_sunlit())
+  delivery.paint(frame, day)
 }

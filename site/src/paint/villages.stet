@@ -8,6 +8,9 @@ import ./buildings { paint_cottage, paint_landmark }
 import ./camera { meters }
 import ./color { color_of }
 
+// A landmark stands downwind of its summit, since the balloon usually moors at the other end.
+pub const landmark_offset = 48.0
+
 pub fn paint(frame: Frame, day: Day) {
   pen = frame.pen
   for village in Village.all {
@@ -23,12 +26,11 @@ pub fn paint(frame: Frame, day: Day) {
   }
 }
 
-// The landmark stands downwind, since the balloon usually moors at the other end.
 fn paint_buildings(frame: Frame, village: Village) {
   paint_cottage(frame, -32.0, 23.0, color_of(village))
   paint_cottage(frame, -59.0, 17.0, color_of(village))
   frame.pen.save()
-  frame.pen.translate(48, 0)
+  frame.pen.translate(landmark_offset, 0)
   paint_landmark(frame, village)
   frame.pen.restore()
 }

@@ -39,6 +39,12 @@ pub fn Land.summit(self, village: Village) -> Point {
   Point { x, y: @height_at(x) }
 }
 
+// The same, on whichever lap x is on.
+pub fn Land.summit_on_lap(self, village: Village, x: Int) -> Point {
+  first = @summit(village)
+  Point { ..first, x: first.x + x.floor_div(lap_length) * lap_length }
+}
+
 pub fn Land.is_on_hilltop(self, village: Village, x: Int) -> Bool {
   (x.floor_mod(lap_length) - @summits[Int(village)]).abs() <= hilltop_reach
 }

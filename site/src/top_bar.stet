@@ -1,0 +1,41 @@
+// The time and the score, and the buttons that aren't the anchor.
+import icons { Icon }
+import ./game
+import ./rules/sun { clock_time, sunset }
+import ./sound
+
+pub view TopBar() {
+  <header class="top-bar">
+    <Tally/>
+    <div class="tools">
+      <Tool
+        label={if sound.is_muted { "Turn the sound on" } else { "Turn the sound off" }}
+        on.click={sound.toggle()}
+      >
+        <Icon name={if sound.is_muted { icons.volume_x } else { icons.volume_2 }}/>
+      </Tool>
+      if game.phase == :playing {
+        <Tool label="Pause" on.click={game.pause()}><Icon name={icons.pause}/></Tool>
+      }
+    </div>
+  </header>
+}
+
+view Tool(label: Str, children: view(), ...button) {
+  <button class="icon" aria-label={label} data-tip={label} ...>children()</button>
+}
+
+view Tally() {
+  live time = clock_time(game.day.tick)
+  live daylight_percent = (sunset - game.day.tick) * 100 / sunset
+
+  <p class="tally">
+    <span role="timer">{@time}</span>
+    <progress aria-label="Daylight left" max="100" value={@daylight_percent}></progress>
+    <Icon name={icons.mail_check}/>
+    <span class="sr-only">"Delivered"</span>
+    <span class="delivered">
+      "{game.day.mail.delivered_count()} of {game.day.mail.letters.size}"
+    </span>
+  </p>
+}
