@@ -65,6 +65,7 @@ main { position: relative; height: 100dvh; overflow: hidden; color: var(--ink) }
 .notice :is(h1, h2) { margin: 0; font-size: 2.3rem; font-style: italic; line-height: 1.1 }
 .notice p { margin: 0.7rem 0 0; font-size: 1rem }
 .notice button { margin-top: 1rem; pointer-events: auto }
+.notice .day-number { margin-top: 0.2rem; color: var(--faded-ink); font-family: var(--font-heading) }
 .notice .prompt { color: var(--post-red) }
 
 @media (width < 48rem) and (orientation: portrait) {

@@ -78,6 +78,7 @@ view Page() {
 view Welcome() {
   <section class="notice airmail">
     <h1>"Mail by Sunshine"</h1>
+    <p class="day-number">"Day {game.number}"</p>
     <p>
       "Sunshine lifts your black balloon, and shadow sinks it. Let go when the clouds line up, and catch the next hilltop before you cool."
     </p>

@@ -84,3 +84,10 @@ test "the sound stays off after a reload, and Space doesn't press its button" {
   tab.press("m")
   expect tab.is_visible("Turn the sound off")
 }
+
+// A test's date is the first of March 2027.
+test "a link chooses the day, and without a good one it's today" {
+  (query, title) =
+    each(("?day=123", "Day 123"), ("", "Day 60"), ("?day=0", "Day 60"), ("?day=x", "Day 60"))
+  expect open_game(address: "/{query}").is_visible(title)
+}

@@ -1,5 +1,10 @@
 // The day that's being played, the one button, and the clock that drives them.
+import json { Json }
+import router
+import storage
+import time
 import widgets/toasts
+import ./rules/calendar { DayNumber, Score }
 import ./rules/day { Day }
 import ./rules/logbook { Arrival }
 import ./rules/sun { ticks_per_second }
@@ -18,7 +23,11 @@ pub type Phase = ready | playing | paused | over
 // The anchor trails for as long as any key or finger is down.
 pub type Holder = keyboard(code: Text) | pointer(id: Int)
 
-pub var day = Day.generate(1)
+data Scores { best_by_day: Map<Int, Score> = Map() }
+Scores is Json
+
+pub var number: DayNumber = calendar.parse(router.query("day")) else today()
+pub var day = Day.generate(@number)
 pub var phase = Phase.ready
 var holders = Set<Holder>()
 
@@ -26,6 +35,13 @@ var holders = Set<Holder>()
 pub var lag = 0.0
 
 pub live is_holding = not @holders.is_empty()
+
+live scores = storage.slot("scores", Scores {})
+pub live best = @scores.value.best_by_day.get(@number)
+
+fn today() -> DayNumber {
+  calendar.number_of(time.date(Clock.now() + 1m * Window.utc_offset_minutes()))
+}
 
 // Holding is also the only way to start or resume, so the balloon never leaves before the player is
 // ready.
@@ -43,10 +59,25 @@ pub fn pause() {
 }
 
 pub fn start_again() {
-  @day = Day.generate(1)
+  @day = Day.generate(@number)
   @holders = Set()
   @phase = :ready
   @lag = 0.0
+}
+
+pub fn start_next_day() {
+  @number = calendar.after(@number)
+  router.replace("?day={@number}")
+  start_again()
+}
+
+fn finish() {
+  @phase = :over
+  (played, score) = (@number, Score(@day.mail))
+  @scores.change(it => {
+    edit saved = it.best_by_day.get_or_insert(played, score)
+    if score.beats(saved) { saved = score }
+  })
 }
 
 fn advance() {
@@ -84,7 +115,7 @@ task play {
     }
   }
 
-  @phase = :over
+  finish()
 }
 
 // A key that's let go in another window is never reported.

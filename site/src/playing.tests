@@ -37,7 +37,11 @@ pub fn Session.play_until(edit self, pilot: Pilot, is_done: fn(Day) -> Bool) {
   }
 
   wait(250ms * frames)
-  if not @day.is_over() { expect clock(@tab) == clock_time(@day.tick) }
+
+  // The page runs ahead once the bag is empty, and shows no clock after sunset.
+  if not @day.is_over() and not @day.mail.is_all_delivered() {
+    expect clock(@tab) == clock_time(@day.tick)
+  }
 }
 
 // A small window is much quicker to paint.

@@ -22,7 +22,7 @@
 
 header { display: flex; align-items: center; justify-content: space-between; gap: 1rem }
 h1 { margin: 0.15rem 0; font-size: clamp(1.5rem, 4vw, 2.4rem); font-style: italic; line-height: 1.15 }
-hgroup p { margin: 0; color: var(--faded-ink) }
+hgroup p, .best { margin: 0; color: var(--faded-ink) }
 
 .stamp {
   display: grid;

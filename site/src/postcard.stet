@@ -1,9 +1,12 @@
 // What the player is shown at sunset.
 import browser
 import icons { Icon }
+import widgets/toasts
 import ./game
 import ./paint/map { paint_panel, panel_length, panels_per_lap }
 import ./records { HopLog, Letters }
+import ./rules/calendar { Score }
+import ./rules/sun { clock_time }
 
 table verdict(delivered: Int) -> Str {
   0       => "The post can wait until tomorrow"
@@ -26,20 +29,48 @@ pub view Postcard() {
     <article class="postcard airmail">
       <header>
         <hgroup>
-          <p>"Sunset"</p>
+          <p>"Sunset on day {game.number}"</p>
           <h1>{verdict(@delivered)}</h1>
         </hgroup>
         <p class="stamp"><b>"{@delivered} of {game.day.mail.letters.size}"</b> " delivered"</p>
       </header>
       <HopMap/>
-      <div class="row">
-        <button on.click={game.start_again()}>
-          <Icon name={icons.rotate_ccw}/>"Fly this day again"
-        </button>
-      </div>
+      <Choices/>
       <Letters letters={game.day.mail.letters}/>
       <HopLog hops={game.day.logbook.hops()}/>
     </article>
+  </div>
+}
+
+fn describe(score: Score) -> Text {
+  if score.delivered == 0 { return "no letters" }
+  "{score.delivered.with_noun("letter", "letters")} by {clock_time(score.last_delivery)}"
+}
+
+action copy_result() {
+  skip if running
+
+  link = "{window.location.origin}{window.location.pathname}?day={game.number}"
+  summary = "I delivered {describe(Score(game.day.mail))} on day {game.number} of Mail by Sunshine."
+  if await Clipboard.write("{summary} {link}") {
+    toasts.show("Copied, with a link to the same sky.", kind: :success)
+  } else {
+    toasts.show("This browser wouldn’t copy it.", kind: :error)
+  }
+}
+
+view Choices() {
+  <div class="row">
+    <button class="primary" on.click={game.start_next_day()}>
+      <Icon name={icons.sunrise}/>"Fly the next day"
+    </button>
+    <button on.click={game.start_again()}>
+      <Icon name={icons.rotate_ccw}/>"Fly this day again"
+    </button>
+    <button on.click={copy_result()}><Icon name={icons.link}/>"Copy my result"</button>
+    if game.best is some(best) {
+      <p class="best end">"Your best on this day: {describe(best)}"</p>
+    }
   </div>
 }
 

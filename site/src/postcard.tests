@@ -1,6 +1,7 @@
 import test_tabs { BrowserTab, TestColor, css, wait }
 import ./playing { Session, clock, play_whole_day }
 import ./rules/land { Point, lap_length, meter }
+import ./rules/sun { clock_time }
 
 with test_tabs
 
@@ -55,6 +56,7 @@ test "after a single hop, the postcard accounts for every letter, and fits a sma
   set_time_limit(5m)
   var session = Session(1)
   session.shrink()
+  session.tab.store(:local, "scores", `{"best_by_day":[[1,{"delivered":2,"last_delivery":900}]]}`)
   session.play_until(:patient, day => day.anchored_at() == :bellcombe)
   wait(3m)
   tab = session.tab
@@ -68,4 +70,33 @@ test "after a single hop, the postcard accounts for every letter, and fits a sma
   expect tab.count(css("li"), showing: "Still in the bag") == 5
   expect tab.count(css("li"), showing: "Left at") == 12
   expect not tab.overflows_horizontally(css(".evening"))
+
+  expect tab.texts(css(".best")) == ["Your best on this day: 2 letters by 8:30"]
+  tab.click("Copy my result")
+  copied = tab.copied() else ""
+  expect copied.starts_with("I delivered 1 letter by 7:47 on day 1 of Mail by Sunshine. http")
+  expect copied.ends_with("/?day=1")
+}
+
+test "an empty bag hurries the sunset, sets a new best, and leads on to the next day" {
+  set_time_limit(5m)
+  var session = Session(1)
+  session.shrink()
+  session.tab.store(:local, "scores", `{"best_by_day":[[1,{"delivered":2,"last_delivery":900}]]}`)
+  session.play_until(:patient, day => day.mail.is_all_delivered())
+  tab = session.tab
+  tab.key_up("space")
+  expect tab.is_visible("Every letter is delivered. Enjoy the sunset.")
+  wait(8s)
+  expect tab.texts(css("h1")) == ["Not a letter left in the bag"]
+  hops = session.day.logbook.finished
+  finish = clock_time(hops.last()?.arrival?.tick else panic("nothing was delivered"))
+  expect tab.texts(css(".best")) == ["Your best on this day: 18 letters by {finish}"]
+  expect tab.count(css("tbody tr")) == hops.size
+
+  tab.click("Fly the next day")
+  expect tab.is_visible("Day 2") and tab.address() == "/?day=2"
+  tab.key_down("space")
+  wait(1s)
+  expect clock(tab) != "7:00" and tab.texts(css(".delivered")) == ["0 of 18"]
 }
