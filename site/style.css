@@ -15,7 +15,16 @@
   --warmth-scale: linear-gradient(to right, #24358c, #3f8fd6 45%, #f0b429 62%, #e8622a 80%, #a8122e);
 }
 
-main { position: relative; height: 100dvh; overflow: hidden; color: var(--ink) }
+h2, h3 { font-family: var(--font-heading) }
+dialog { background: var(--paper) }
+
+main {
+  --background: var(--paper);
+  position: relative;
+  height: 100dvh;
+  overflow: hidden;
+  color: var(--ink);
+}
 
 /* All of the field is the button, so nothing in it may scroll, zoom or be selected. */
 .field {
@@ -71,4 +80,10 @@ main { position: relative; height: 100dvh; overflow: hidden; color: var(--ink) }
 @media (width < 48rem) and (orientation: portrait) {
   .notice { left: 1rem; width: calc(100% - 2rem); padding: 1rem }
   .notice :is(h1, h2) { font-size: 1.9rem }
+}
+
+@media (height < 38rem) {
+  .notice { top: 3.4rem; padding: 0.5rem 0.8rem }
+  .notice :is(h1, h2) { font-size: 1.5rem }
+  .notice p { margin-top: 0.3rem; font-size: 0.8rem; line-height: 1.3 }
 }

@@ -5,19 +5,27 @@ import widgets/toasts
 import widgets/tooltips
 import ./dock { Dock }
 import ./game
+import ./help { Help }
 import ./paint/scene
 import ./postcard { Postcard }
 import ./sound
 import ./top_bar { TopBar }
 
-type Command = pause | toggle_sound
+type Command = pause | toggle_sound | show_help
 
 const commands = [
   shortcuts.Command { id: Command.pause, label: "Pause", keys: "p" },
   shortcuts.Command { id: Command.toggle_sound, label: "Sound on or off", keys: "m" },
+  shortcuts.Command { id: Command.show_help, label: "How to fly", keys: "?" },
 ]
 
 var listener = shortcuts.Listener()
+var is_help_open = false
+
+fn show_help() {
+  game.pause()
+  @is_help_open = true
+}
 
 fn is_anchor_key(event: KeyEvent) -> Bool {
   game.phase != :over and (event.key == " " or event.key == "ArrowDown")
@@ -31,6 +39,7 @@ fn press_key(event: KeyEvent) {
     match command {
       :pause => game.pause()
       :toggle_sound => sound.toggle()
+      :show_help => show_help()
     }
   }
 }
@@ -69,7 +78,10 @@ view Page() {
       if game.phase == :ready { <Welcome/> }
       if game.phase == :paused { <Paused/> }
     </div>
-    if game.phase == :over { <Postcard/> } else { <TopBar/> }
+    if game.phase == :over { <Postcard/> } else { <TopBar on.help={show_help()}/> }
+    if @is_help_open {
+      <Help on.close={@is_help_open = false}><shortcuts.Sheet commands={commands}/></Help>
+    }
     <toasts.ToastList/>
     <tooltips.Tooltips/>
   </main>
@@ -80,7 +92,8 @@ view Welcome() {
     <h1>"Mail by Sunshine"</h1>
     <p class="day-number">"Day {game.number}"</p>
     <p>
-      "Sunshine lifts your black balloon, and shadow sinks it. Let go when the clouds line up, and catch the next hilltop before you cool."
+      "Sunshine lifts your black balloon, and shadow sinks it. Let go when the clouds line up, "
+      "and catch the next hilltop before you cool."
     </p>
     <p class="prompt">
       "Press and " <strong>"hold"</strong> " anywhere, or hold " <kbd>"Space"</kbd>

@@ -91,3 +91,29 @@ test "a link chooses the day, and without a good one it's today" {
     each(("?day=123", "Day 123"), ("", "Day 60"), ("?day=0", "Day 60"), ("?day=x", "Day 60"))
   expect open_game(address: "/{query}").is_visible(title)
 }
+
+test "the day stands still while the help is open, and Space can close it" {
+  tab = open_game()
+  tab.key_down("space")
+  tab.click("How to fly")
+  tab.key_up("space")
+  wait(2s)
+  tab.press_in("Back to the balloon", "space")
+  expect not tab.is_visible("Back to the balloon") and tab.is_visible("Paused")
+  expect clock(tab) == "7:00"
+}
+
+test "the controls fit a phone either way up, and a tablet" {
+  (width, height) = each((320, 568), (667, 375), (768, 1024))
+  tab = open_game()
+  tab.resize(width, height)
+  tab.key_down("space")
+  parts = tab.bounding_boxes(css(".tally, .tools, .gauge, .advice, .anchor, .mailbag"))
+  for index, part in parts {
+    expect part.x >= 0.0 and part.x + part.width <= F64(width)
+    expect part.y + part.height <= F64(height)
+    expect not parts[..index].any(other => other.overlaps(part))
+  }
+}
+
+test "random use doesn't break the page" { open_game().run_random_steps(40) }

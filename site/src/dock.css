@@ -92,7 +92,7 @@ li.waiting::after {
   background: currentColor;
 }
 
-@media (width < 48rem) and (orientation: portrait) {
+@media (width < 66rem) and (orientation: portrait) {
   .dock { grid-template: "advice" "gauge" "mailbag" "anchor" / 1fr; padding-inline: 1rem }
   .advice { height: 2.4rem }
   .gauge { max-width: none }
@@ -101,7 +101,7 @@ li.waiting::after {
   .anchor { width: 100% }
 }
 
-@media (width < 60rem) and (orientation: landscape) {
+@media (width < 66rem) and (orientation: landscape) {
   .dock {
     grid-template: "advice advice advice" "gauge anchor mailbag" / 1fr auto 1fr;
     gap: 0 1rem;

@@ -4,19 +4,20 @@ import ./game
 import ./rules/sun { clock_time, sunset }
 import ./sound
 
-pub view TopBar() {
+pub view TopBar(on.help) {
   <header class="top-bar">
     <Tally/>
     <div class="tools">
+      if game.phase == :playing {
+        <Tool label="Pause" on.click={game.pause()}><Icon name={icons.pause}/></Tool>
+      }
       <Tool
         label={if sound.is_muted { "Turn the sound on" } else { "Turn the sound off" }}
         on.click={sound.toggle()}
       >
         <Icon name={if sound.is_muted { icons.volume_x } else { icons.volume_2 }}/>
       </Tool>
-      if game.phase == :playing {
-        <Tool label="Pause" on.click={game.pause()}><Icon name={icons.pause}/></Tool>
-      }
+      <Tool label="How to fly" on.click={on.help()}><Icon name={icons.circle_question_mark}/></Tool>
     </div>
   </header>
 }

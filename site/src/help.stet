@@ -1,0 +1,50 @@
+// How to play.
+import icons { Icon }
+import widgets/dialog
+
+// `children` is the list of keys.
+pub view Help(on.close, children: view()) {
+  <dialog.Dialog aria-label="How to fly" on.close={on.close()} on.keyup={event.stop_propagation()}>
+    <h2 tabindex="-1" autofocus>"How to fly"</h2>
+    <ul>
+      <li>
+        <Icon name={icons.sun}/>
+        <span>
+          <b>"Sunshine lifts you. "</b>
+          "In the shadow of a cloud or a hill, you cool and then sink. Come down hard with no "
+          "anchor, and the balloon collapses for a while."
+        </span>
+      </li>
+      <li>
+        <Icon name={icons.anchor}/>
+        <span>
+          <b>"Hold to trail the anchor, "</b>
+          "with Space, the mouse or a finger. It catches if its rope reaches the ground. Until "
+          "then, it slows you and drags you lower."
+        </span>
+      </li>
+      <li>
+        <Icon name={icons.wind}/>
+        <span>
+          <b>"Let go to drift. "</b>
+          "The dots show your next seven seconds with the anchor up: gold for sunshine, blue for "
+          "shadow, and a cross for a cold landing."
+        </span>
+      </li>
+      <li>
+        <Icon name={icons.mail}/>
+        <span>
+          <b>"Anchor between a village’s flags "</b>
+          "to deliver its letters and collect more. The six hills stand in a ring, so one that "
+          "you miss comes round again."
+        </span>
+      </li>
+      <li>
+        <Icon name={icons.sunset}/>
+        <span><b>"The sun sets at 19:00, "</b> "three minutes after you start."</span>
+      </li>
+    </ul>
+    children()
+    <button class="primary" on.click={on.close()}>"Back to the balloon"</button>
+  </dialog.Dialog>
+}
