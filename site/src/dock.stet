@@ -7,7 +7,11 @@ import ./rules/balloon { percent, warmth_to_float }
 import ./rules/village { Village }
 
 pub view Dock() {
-  live tip = advice.for_day(game.day)
+  live tip = if game.phase == :ready {
+    advice.Advice { text: "The day starts when you take hold of the anchor." }
+  } else {
+    advice.for_day(game.day)
+  }
 
   <div class="dock">
     <p class="advice" class.urgent={@tip.is_urgent} aria-live="polite">{@tip.text}</p>

@@ -62,7 +62,7 @@ pub fn Light.at(tick: Tick) -> Light {
   Light {
     zenith: blend(stops, [0x74b9e0, 0x5cb2ea, 0x62b0e6, 0x7a9fd0, 0x55528f], time),
     horizon: blend(stops, [0xffe9bd, 0xf6f6d8, 0xfcf1c9, 0xffd590, 0xff9c62], time),
-    sun: blend(stops, [0xfff3c0, 0xfffbe0, 0xfff8d2, 0xffe9a0, 0xffd27a], time),
+    sun: blend(stops, [0xfff3c0, 0xfffbe0, 0xfff8d2, 0xffe682, 0xffcf55], time),
     mountains: blend(stops, [0x6f9fae, 0x5fa0ac, 0x669fa6, 0x8a8896, 0x6a4c78], time),
     cloud_top: blend(stops, [0xfffaf0, 0xffffff, 0xffffff, 0xfff0d8, 0xf3b9b0], time),
     cloud_base: blend(stops, [0xdcdcea, 0xd3e1f0, 0xd6dfee, 0xecc3b4, 0xa9769a], time),

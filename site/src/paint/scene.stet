@@ -23,9 +23,10 @@ pub fn paint(canvas: HTMLCanvasElement, day: Day, lag: F64) {
   frame = Frame { pen, camera, light: Light.at(day.tick), tick: day.tick, lag }
   backdrop.paint(frame, x, height + meters(envelope_height))
   hills.paint(frame, day.world.land)
-  villages.paint(frame, day)
+  villages.paint(frame, day.world.land)
   weather.paint_shadows(frame, day.world)
   weather.paint_clouds(frame, day.world.clouds)
+  villages.paint_signs(frame, day)
   if not day.is_over() { guides.paint(frame, day, x, height) }
   craft.paint(frame, day.balloon, day.world.land, x, height, day.is_sunlit())
   delivery.paint(frame, day)

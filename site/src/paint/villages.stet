@@ -1,7 +1,7 @@
 // The hilltops: where the anchor has to land, and who lives there.
 import browser
 import ../rules/day { Day }
-import ../rules/land { hilltop_reach }
+import ../rules/land { Land, hilltop_reach }
 import ../rules/village { Village }
 import ./brush { Frame, Pen, box, line, polygon, serif }
 import ./buildings { paint_cottage, paint_landmark }
@@ -11,17 +11,27 @@ import ./color { color_of }
 // A landmark stands downwind of its summit, since the balloon usually moors at the other end.
 pub const landmark_offset = 48.0
 
-pub fn paint(frame: Frame, day: Day) {
-  pen = frame.pen
+pub fn paint(frame: Frame, ground: Land) {
+  at_each_summit(frame, ground, village => {
+    paint_buildings(frame, village)
+    paint_green(frame, village)
+  })
+}
+
+pub fn paint_signs(frame: Frame, day: Day) {
+  at_each_summit(frame, day.world.land, village => {
+    paint_sign(frame, village, day.mail.carried_for(village))
+  })
+}
+
+fn at_each_summit(frame: Frame, ground: Land, paint_there: fn(Village)) {
   for village in Village.all {
-    summit = day.world.land.summit(village)
+    summit = ground.summit(village)
     for x in frame.camera.sightings(meters(summit.x), 200.0) {
-      pen.save()
-      pen.translate(x, -meters(summit.y))
-      paint_buildings(frame, village)
-      paint_green(frame, village)
-      paint_sign(frame, village, day.mail.carried_for(village))
-      pen.restore()
+      frame.pen.save()
+      frame.pen.translate(x, -meters(summit.y))
+      paint_there(village)
+      frame.pen.restore()
     }
   }
 }

@@ -1,0 +1,63 @@
+import test_tabs { BrowserTab, TestColor, css, wait }
+import ../playing { Session }
+import ../rules/forecast
+import ../rules/land { Point, meter }
+
+with test_tabs
+
+// A wide window shows 950 m of height, and has the balloon 280 m upwind of its middle.
+fn colors_at(tab: BrowserTab, day: Day, points: [Point]) -> List<TestColor> {
+  sky = tab.bounding_box(css("#sky"))
+  scale = sky.height / 950.0
+  points.map(point => {
+    x = sky.width / 2.0 + (meters(point.x - day.balloon.basket.x) - 280.0) * scale
+    tab.color_at(css("#sky"), x, sky.height - meters(point.y) * scale)
+  })
+}
+
+// Waits at anchor until `tick`, and pauses there.
+fn paused_at(tick: Int) -> Session {
+  var session = Session(1)
+  session.shrink()
+  wait(25ms * tick)
+  for _ in 0..tick { session.day.step(true) }
+  session.tab.press("p")
+  session.tab.resize(1280, 800)
+  wait(1s)
+  session
+}
+
+test "the sky is painted darker on the shaded side of each edge that the rules find" {
+  set_time_limit(5m)
+  Session { tab, day, .. } = paused_at(each(200, 6100))
+  var edges = 0
+  for offset in -500..1000 by 2 {
+    point = Point { x: day.balloon.basket.x + offset * meter, y: 590 * meter }
+    near = [-12, -7, -3, 0, 2, 5, 9, 14].map(step => Point { ..point, x: point.x + step * meter })
+    lit = near.map(place => day.world.is_sunlit(place, day.tick))
+    if lit[..4].has(lit[4]) or lit[4..].has(lit[3]) { continue }
+    colors = colors_at(tab, day, [near[1], near[6]])
+    darkening = colors[0].r - colors[1].r
+    expect if lit[0] { darkening > 15 } else { darkening < -15 }
+    edges += 1
+  }
+
+  expect edges >= 4
+}
+
+test "the balloon, its forecast and a village's letters are painted where they belong" {
+  Session { tab, day, .. } = paused_at(200)
+  envelope = day.balloon.envelope()
+  bellcombe = day.world.land.summit(:bellcombe)
+  [cloth, letter, beside] = colors_at(tab, day, [
+    Point { x: envelope.x - 18 * meter, y: envelope.y + 15 * meter },
+    Point { x: bellcombe.x, y: bellcombe.y - 65 * meter },
+    Point { x: bellcombe.x + 22 * meter, y: bellcombe.y - 65 * meter },
+  ]) else panic("each point has a color")
+  expect max(cloth.r, cloth.b) < 80 and letter.b > 200 and beside.b < 150
+
+  marks = forecast.marks(day)[4..]
+  for index, color in colors_at(tab, day, marks.map(mark => mark.at)) {
+    expect if marks[index].outlook == :sun { color.r > 230 and color.b < 90 } else { color.r < 90 }
+  }
+}
