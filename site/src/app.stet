@@ -50,9 +50,14 @@ fn release_key(event: KeyEvent) {
   game.release(:keyboard(event.key))
 }
 
+// A day that stands still isn't painted again, which spares the battery.
 fn keep_painting(canvas: HTMLCanvasElement) {
+  var painted = (0, 0, 0.0, 0, 0)
   loop {
-    scene.paint(canvas, game.day, game.lag)
+    wanted: (Int, Int, F64, Int, Int) =
+      (game.number, game.day.tick, game.lag, canvas.client_width, canvas.client_height)
+    if wanted != painted { scene.paint(canvas, game.day, game.lag) }
+    painted = wanted
     _ = await Window.next_frame()
   }
 }
