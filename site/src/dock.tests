@@ -41,5 +41,7 @@ test "the gauge shows the warmth, what it takes to float, and whether the sun is
     (scale, mark) = (tab.bounding_box(css(".scale")), tab.bounding_box(css(".float-mark")))
     shown = 100.0 * (mark.x + mark.width / 2.0 - scale.x) / scale.width
     expect shown.round() == F64(warmth_to_float(craft.basket.y) / 1000)
+    filled = tab.bounding_box(css(".unfilled")).x - scale.x
+    expect (100.0 * filled / scale.width).round() == F64(craft.warmth / 1000)
   }
 }

@@ -1,11 +1,6 @@
-import ./clouds { Cloud, Layer }
-import ./land { lap_length }
-import ./samples { at, plain }
+import ./clouds { Layer }
+import ./samples { at, overcast, plain }
 import ./sun { sunset }
-
-fn overcast() -> World {
-  World { ..plain(), clouds: [Cloud { layer: :low, start_x: 0, half_width: lap_length }] }
-}
 
 fn after(seconds: Int, take balloon: Balloon, world: World, is_holding: Bool) -> Balloon {
   for tick in 0..seconds * ticks_per_second { balloon.step(world, tick, is_holding) }
