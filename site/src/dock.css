@@ -37,7 +37,15 @@ p { margin: 0 }
 .anchor[aria-pressed="true"] { background: var(--post-blue); box-shadow: none; translate: 0 4px }
 
 .gauge { grid-area: gauge; max-width: 19rem; padding-bottom: 1rem }
-.gauge p { display: flex; justify-content: space-between; gap: 1rem; font-weight: 600; white-space: nowrap }
+
+.gauge p {
+  display: flex;
+  justify-content: space-between;
+  gap: 1rem;
+  font-weight: 600;
+  white-space: nowrap;
+}
+
 .sunshine { display: flex; align-items: center; gap: 0.35rem; color: var(--post-blue) }
 .sunlit .sunshine { color: #a85a00 }
 .warmth { font-variant-numeric: tabular-nums }
@@ -50,7 +58,12 @@ p { margin: 0 }
   background: var(--warmth-scale);
 }
 
-.unfilled { position: absolute; inset: 0 0 0 auto; border-radius: 0 0.3rem 0.3rem 0; background: var(--paper-edge) }
+.unfilled {
+  position: absolute;
+  inset: 0 0 0 auto;
+  border-radius: 0 0.3rem 0.3rem 0;
+  background: var(--paper-edge);
+}
 
 .float-mark {
   position: absolute;

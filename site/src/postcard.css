@@ -21,7 +21,14 @@
 }
 
 header { display: flex; align-items: center; justify-content: space-between; gap: 1rem }
-h1 { margin: 0.15rem 0; font-size: clamp(1.5rem, 4vw, 2.4rem); font-style: italic; line-height: 1.15 }
+
+h1 {
+  margin: 0.15rem 0;
+  font-size: clamp(1.5rem, 4vw, 2.4rem);
+  font-style: italic;
+  line-height: 1.15;
+}
+
 hgroup p, .best { margin: 0; color: var(--faded-ink) }
 
 .stamp {
@@ -46,7 +53,14 @@ figure { margin: 0 0 1.25rem }
 .panels { display: grid; grid-template-columns: repeat(3, 1fr); width: round(down, 100%, 3px) }
 canvas { display: block; width: 100%; min-width: 0; aspect-ratio: 1400 / 640; contain: size }
 
-figcaption { display: flex; flex-wrap: wrap; gap: 0.3rem 1.75rem; margin-top: 0.6rem; color: var(--faded-ink) }
+figcaption {
+  display: flex;
+  flex-wrap: wrap;
+  gap: 0.3rem 1.75rem;
+  margin-top: 0.6rem;
+  color: var(--faded-ink);
+}
+
 figcaption > span { display: flex; align-items: center; gap: 0.4rem }
 .warmth-key { width: 8rem; height: 0.4rem; border-radius: 0.2rem; background: var(--warmth-scale) }
 .cross { color: var(--post-red) }

@@ -1,7 +1,12 @@
 h2 { margin: 1.75rem 0 0.6rem; font-size: 1.4rem; font-style: italic }
 h3 { margin: 0 0 0.4rem; font-size: 1.05rem; font-style: italic }
 
-.pigeonholes { display: grid; grid-template-columns: repeat(auto-fit, minmax(9rem, 1fr)); gap: 0.9rem 0.7rem }
+.pigeonholes {
+  display: grid;
+  grid-template-columns: repeat(auto-fit, minmax(9rem, 1fr));
+  gap: 0.9rem 0.7rem;
+}
+
 ul { display: grid; gap: 0.4rem; margin: 0; padding: 0; list-style: none }
 
 li {

@@ -1,6 +1,7 @@
 // The sky, the sun and the far mountains. The mountains are only scenery, and cast no shadows.
 import browser
 import ./brush { Frame, disc, fade, outline }
+import ./color { Color }
 
 const sun_radius = 34.0
 const highest_sun = 896.0
@@ -35,7 +36,7 @@ fn paint_sun(frame: Frame, from_x: F64, from_height: F64) {
   pen.fill_style = glow
   pen.fill_rect(x - reach, y - reach, 2.0 * reach, 2.0 * reach)
   disc(pen, "rgb(255 214 92 / 0.55)", x, y, sun_radius + 7.0)
-  disc(pen, light.sun.css(), x, y, sun_radius)
+  disc(pen, light.sun.mix(Color(0xffffff), 0.45).css(), x, y, sun_radius)
 }
 
 // Each range is nearer than the last, so it's lower, darker and slides by faster.
