@@ -42,12 +42,12 @@ these are **proved** of every step, whatever the hills, the weather and the pres
   readdressed, and none stays in the bag while the balloon is anchored at its village.
 - The basket never passes into a hill, and nothing changes after sunset.
 
-The proofs take the ground's height, a hilltop's edges and the sun's slant from the same functions as
-the game, and say nothing of a call that panics.
+The proofs take the ground's height, the sun's slant, and which hilltop is under the anchor from the
+same functions as the game. They say nothing of a call that panics.
 
 These are **only tested**:
 
-- Those three functions, and that a clear line does warm and lift the balloon. Sun and shade are
+- Those shared functions, and that a clear line does warm and lift the balloon. Sun and shade are
   compared with a slow walk up the line.
 - That the forecast comes true, the advice fits, and the logbook agrees with the flight.
 - That waiting for the shadows pays. Over 20 days, a patient test pilot beats a hasty one, and delivers

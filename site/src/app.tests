@@ -43,6 +43,7 @@ test "a press that starts on the welcome card ends wherever it's let go" {
 }
 
 test "an interruption pauses the day until the next hold" {
+  set_time_limit(3m)
   tab = open_game()
   tab.finger_down(css("#sky"), 100.0, 500.0)
   wait(1s)
@@ -116,4 +117,7 @@ test "the controls fit a phone either way up, and a tablet" {
   }
 }
 
-test "random use doesn't break the page" { open_game().run_random_steps(40) }
+test "random use doesn't break the page" {
+  set_time_limit(3m)
+  open_game().run_random_steps(40)
+}

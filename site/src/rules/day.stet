@@ -50,6 +50,13 @@ pub fn Day.step(edit self, is_holding: Bool) {
   claim if @balloon.warmth > old @balloon.warmth { sees_sun(old @balloon, @world, old @tick) }
   claim if @balloon.basket.y > old @balloon.basket.y { sees_sun(old @balloon, @world, old @tick) }
 
+  // The anchor obeys the button: it comes free, stays put, or catches ground that it can reach.
+  spec is_daytime = old @tick < sunset
+  spec clearance = old (@balloon.basket.y - @world.land.height_at(@balloon.basket.x))
+  claim if is_daytime and not is_holding { @balloon.grip is none }
+  claim if is_holding and old @balloon.grip is not none { @balloon.grip == old @balloon.grip }
+  claim if is_daytime and is_holding and clearance <= @balloon.rope { @balloon.grip is not none }
+
   // No letter is lost, copied or readdressed, and one that's been delivered never changes again.
   claim @mail.letters.size == old @mail.letters.size
   claim every i, was in old @mail.letters {
@@ -65,7 +72,7 @@ pub fn Day.step(edit self, is_holding: Bool) {
 
   // No letter stays in the bag while the balloon is anchored at its village.
   claim every i, was in old @mail.letters {
-    if old @tick < sunset and was.stage == :carried and @anchored_at() == was.to {
+    if is_daytime and was.stage == :carried and @anchored_at() == was.to {
       @mail.letters[i].is_delivered()
     }
   }
