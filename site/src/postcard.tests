@@ -13,6 +13,12 @@ fn map_color(tab: BrowserTab, point: Point) -> TestColor {
   tab.color_at(panel, F64(point.x % 140_000) * scale, size.height - F64(point.y) * scale)
 }
 
+// A cold track has as little green as a cross does, so this looks for the red too.
+fn has_cross(tab: BrowserTab, point: Point) -> Bool {
+  color = map_color(tab, point)
+  color.r > 180 and color.g < 80
+}
+
 test "the map shows where the balloon went, how warm it was, and what it delivered" {
   set_time_limit(5m)
   session = play_whole_day(1, :hasty)
@@ -29,7 +35,7 @@ test "the map shows where the balloon went, how warm it was, and what it deliver
   expect map_color(tab, warm.at).r > 2 * map_color(tab, warm.at).b
   expect map_color(tab, cold.at).b > 2 * map_color(tab, cold.at).r
   for hop in hops {
-    for point in hop.collapses { expect map_color(tab, point).g < 80 }
+    for point in hop.collapses { expect has_cross(tab, point) }
 
     // An envelope is white, and the hill beyond the last one is green.
     arrival = hop.arrival else panic("a finished hop has an arrival")
@@ -49,6 +55,25 @@ test "the map shows where the balloon went, how warm it was, and what it deliver
   tab.press("space")
   tab.click("Fly this day again")
   expect clock(tab) == "7:00" and tab.texts(css(".delivered")) == ["0 of 18"]
+}
+
+test "a fall on the first hilltop has its row and its cross, though the anchor catches there" {
+  set_time_limit(5m)
+  session = Session(1)
+  session.shrink()
+  tab = session.tab
+  wait(17s)
+  tab.key_up("space")
+  wait(2s)
+  expect clock(tab) == "8:16" and tab.is_visible("You came down cold. Shaking out the balloon…")
+  tab.key_down("space")
+  wait(3m)
+  tab.resize(1280, 800)
+  wait(1s)
+
+  expect tab.texts(css("tbody tr")) == ["1. Applegarth into the dusk 8:08 to sunset 0–97% 1 0"]
+  summit = session.day.world.land.summit(:applegarth)
+  expect has_cross(tab, Point { ..summit, x: summit.x + 41 * meter })
 }
 
 // On day 1, Applegarth writes to B, C and E, and Bellcombe to C, E and F.

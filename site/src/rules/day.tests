@@ -55,6 +55,23 @@ test "the logbook agrees with someone who watched the whole day" (seed: u16, pil
   expect hops.sum(hop => hop.arrival?.delivered else 0) == day.mail.delivered_count()
 }
 
+test "a pilot who holds after each fall has them all logged, on each of the first 60 days" {
+  set_time_limit(2m)
+  var wrong_days = List<Int>()
+  for number in 1..=60 {
+    var day = Day.generate(number), falls = 0
+    while not day.is_over() {
+      was_collapsed = day.balloon.collapsed_for > 0
+      day.step(Pilot.jumpy.holds(day))
+      if day.balloon.collapsed_for > 0 and not was_collapsed { falls += 1 }
+    }
+
+    if day.logbook.hops().sum(hop => hop.collapses.size) != falls { wrong_days.push(number) }
+  }
+
+  expect wrong_days == []
+}
+
 test "waiting for the shadows pays, and no day is hopeless" {
   seeds = List.filled_by(20, seed => seed)
   patient = seeds.map(seed => Pilot.patient.fly(seed).mail.delivered_count())

@@ -26,10 +26,12 @@ fn would_arrive(day: Day, from: Village) -> Bool {
   false
 }
 
-// The hasty pilot lets go at once. The patient one waits until the shadows line up.
-pub type Pilot = hasty | patient
+// The hasty pilot lets go at once. So does the jumpy one, who also holds for as long as the balloon
+// lies collapsed. The patient one waits until the shadows line up.
+pub type Pilot = hasty | jumpy | patient
 
 pub fn Pilot.holds(self, day: Day) -> Bool {
+  if self == :jumpy and day.balloon.collapsed_for > 0 { return true }
   here = day.anchored_at() else return holds_aloft(day.balloon, day.world, day.logbook.current.from)
   if day.mail.is_all_delivered() { return true }
   self == :patient and not (day.tick % 20 == 0 and would_arrive(day, here))
