@@ -1,7 +1,7 @@
 // One day's round. A Day can only change by `step`, so its claims hold whatever the page does.
 import random
-import ./balloon { Balloon, is_above_ground, is_fairly_anchored, sees_sun }
-import ./logbook { Logbook }
+import ./balloon { Balloon, collapse_ticks, is_above_ground, is_fairly_anchored, sees_sun }
+import ./logbook { Logbook, cold_landings }
 import ./mail { Mail }
 import ./sun { Tick, sunset }
 import ./village { Village, home }
@@ -18,6 +18,11 @@ pub type Day {
   claim is_fairly_anchored(@balloon, @world.land)
   // The basket never passes into a hill.
   claim is_above_ground(@balloon, @world.land)
+  // A collapsed balloon lies on the ground, so it can't fall again until it's been shaken out.
+  claim if @balloon.collapsed_for > 0 {
+    @balloon.collapsed_for <= collapse_ticks
+      and @balloon.basket.y == @world.land.height_at(@balloon.basket.x)
+  }
 
 pub fn Day.new(take world: World, take mail: Mail) -> Day {
   balloon = Balloon.moored_at(world.land.summit(home))
@@ -75,6 +80,13 @@ pub fn Day.step(edit self, is_holding: Bool) {
     if is_daytime and was.stage == :carried and @anchored_at() == was.to {
       @mail.letters[i].is_delivered()
     }
+  }
+
+  // Each cold landing goes into the hops once, at the place where it happened, and stays there.
+  claim if old @balloon.collapsed_for == 0 and @balloon.collapsed_for > 0 {
+    cold_landings(@logbook) == cold_landings(old @logbook) + [@balloon.basket]
+  } else {
+    cold_landings(@logbook) == cold_landings(old @logbook)
   }
 
   if @is_over() { return }

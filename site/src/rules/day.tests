@@ -1,4 +1,5 @@
-import ./land { lap_length, meter }
+import ./land { Point, hilltop_reach, lap_length, meter }
+import ./logbook { Arrival, Hop }
 import ./mail { Letter }
 import ./pilots { Pilot }
 import ./samples { plain }
@@ -29,30 +30,75 @@ test "a shuffle along the hilltop isn't logged as a hop" {
   expect day.logbook.hops().is_empty()
 }
 
-test "the logbook agrees with someone who watched the whole day" (seed: u16, pilot: Pilot) {
-  var day = Day.generate(seed), arrivals = List<(Village, Int, Int, Int)>(), collapses = 0
-  var last_x = day.balloon.basket.x, warmths: List<Int> = [day.balloon.warmth]
+data Watched {
+  from: Village,
+  left_at: Int,
+  coldest: Int,
+  warmest: Int,
+  falls: List<Point> = [],
+  arrival: Arrival? = none,
+}
+
+fn Watched.new(from: Village, day: Day) -> Watched {
+  Watched { from, left_at: day.tick, coldest: day.balloon.warmth, warmest: day.balloon.warmth }
+}
+
+// Plays a day while keeping a log by README.md's rules, and compares that with the logbook.
+fn expect_true_logbook(seed: Int, holds: fn(Day) -> Bool) {
+  var day = Day.generate(seed), seen = List<Watched>()
+  var trip = Watched(home, day), hilltop_left = day.world.land.summit(home), delivered_before = 0
   while not day.is_over() {
     was_collapsed = day.balloon.collapsed_for > 0
-    day.step(pilot.holds(day))
-    if day.balloon.collapsed_for > 0 and not was_collapsed { collapses += 1 }
-    warmths.push(day.balloon.warmth)
+    day.step(holds(day))
+    if day.balloon.collapsed_for > 0 and not was_collapsed { trip.falls.push(day.balloon.basket) }
+    trip.coldest = min(trip.coldest, day.balloon.warmth)
+    trip.warmest = max(trip.warmest, day.balloon.warmth)
     here = day.anchored_at() else continue
-    if day.balloon.basket.x > last_x + 380 * meter {
-      arrivals.push((here, day.tick, warmths.min() else 0, warmths.max() else 0))
+    hilltop = day.world.land.summit_on_lap(here, day.balloon.basket.x)
+    if hilltop != hilltop_left {
+      delivered = day.mail.delivered_count() - delivered_before
+      seen.push(Watched { ..trip, arrival: Arrival { village: here, tick: day.tick, delivered } })
+      (trip, hilltop_left) = (Watched(here, day), hilltop)
+      delivered_before += delivered
+    } else if trip.falls.is_empty() {
+      trip = Watched(here, day)
     }
-
-    (last_x, warmths) = (day.balloon.basket.x, [day.balloon.warmth])
   }
 
+  if trip.left_at < sunset { seen.push(trip) }
   hops = day.logbook.hops()
-  expect arrivals == hops.filter_map(
-    hop => hop.arrival.map(
-      arrival => (arrival.village, Int(arrival.tick), Int(hop.coldest), Int(hop.warmest))
-    )
-  )
-  expect hops.sum(hop => hop.collapses.size) == collapses
+  expect seen == hops.map(hop => {
+    Hop { from, left_at, coldest, warmest, collapses, arrival, .. } = hop
+    Watched { from, left_at, coldest, warmest, falls: collapses, arrival }
+  })
+
   expect hops.sum(hop => hop.arrival?.delivered else 0) == day.mail.delivered_count()
+}
+
+test "the logbook agrees with someone who watched the whole day" (seed: u16, pilot: Pilot) {
+  expect_true_logbook(seed, day => pilot.holds(day))
+}
+
+test "the logbook agrees with that watcher whatever is pressed" (seed: u16, presses_seed: u16) {
+  var rng = random.new(presses_seed), is_holding = true
+  mean_ticks = [5, 40, 160, 400][rng.below(4)]
+  expect_true_logbook(seed, _ => {
+    if rng.below(mean_ticks) == 0 { is_holding = not is_holding }
+    is_holding
+  })
+}
+
+test "after a fall and a stop on a hilltop, a whole lap back to it ends the hop" {
+  var day = Day.generate(1)
+  play(edit day, 680, true)
+  play(edit day, 80, false)
+  play(edit day, 800, true)
+  expect day.anchored_at() == home and day.logbook.finished.is_empty()
+
+  next_lap = day.world.land.summit(home).x + lap_length
+  while not day.is_over() { day.step(day.balloon.basket.x >= next_lap - hilltop_reach) }
+  expect day.logbook.hops().map(hop => (Int(hop.left_at), hop.arrival?.village))
+    == [(680, some(home))]
 }
 
 test "a pilot who holds after each fall has them all logged, on each of the first 60 days" {

@@ -64,3 +64,8 @@ pub fn Logbook.record(edit self, tick: Tick, balloon: Balloon, village: Village?
 pub fn Logbook.hops(self) -> List<Hop> {
   if @current.track.size > 1 { @finished + [@current] } else { @finished }
 }
+
+// The cold landings of all the hops that the postcard is given, in order.
+pub spec fn cold_landings(logbook: Logbook) -> [Point] {
+  logbook.hops().flat_map(hop => hop.collapses)
+}
