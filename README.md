@@ -26,6 +26,18 @@ If you deliver everything early, the rest of the day hurries by to sunset.
 Each date has its own hills, weather and letters, and a link such as `?day=8` chooses one. Your best
 for each day is kept in the browser: the most letters, and then the earliest last delivery.
 
+## What counts as a hop
+
+A hop starts when you let go on a hilltop. It ends where the anchor holds on another hilltop, or on the
+same one after a whole lap, or else it runs "into the dusk". Anchoring in a valley is a stop along it.
+
+Catching the hilltop that you were leaving is a shuffle and not a hop, unless you've come down cold
+since you let go. Then the hop is under way, from the letting go that led to the fall, and anchoring
+on that hilltop is a stop too.
+
+A hop's row covers its stops, in its time, its warmth and its cold landings. The map shows its track,
+and a cross for each fall.
+
 ## The rules that it keeps
 
 The rules are in site/src/rules, in whole numbers. The page can only move a day on by `Day.step`, and
@@ -40,6 +52,8 @@ these are **proved** of every step, whatever the hills, the weather and the pres
 - **Each letter is delivered once, and only at its own hilltop.** It has to be in the bag, with the
   anchor holding on that hilltop, and never changes afterward. No letter is lost, added or
   readdressed, and none stays in the bag while the balloon is anchored at its village.
+- **Every cold landing is in exactly one hop,** at the place where it happened, whatever is pressed
+  afterward. The hops list none that didn't happen.
 - The basket never passes into a hill, and nothing changes after sunset.
 
 The proofs take the ground's height, the sun's slant, and which hilltop is under the anchor from the
@@ -49,11 +63,13 @@ These are **only tested**:
 
 - Those shared functions, and that a clear line does warm and lift the balloon. Sun and shade are
   compared with a slow walk up the line.
-- That the forecast comes true, the advice fits, and the logbook agrees with the flight.
+- That the forecast comes true, and the advice fits.
+- Where each hop starts and ends, its warmth, and which hop has each fall and delivery. The logbook is
+  compared with a watcher's, for three test pilots and for random presses.
 - That waiting for the shadows pays. Over 20 days, a patient test pilot beats a hasty one, and delivers
   everything on at least half. Nothing promises that every day allows all 18.
 - The page: holding, pausing, best scores, the instruments, the postcard and small screens. Whole days
-  are played in Chromium, and pixels of the shadows, the forecast and the map are read back.
+  are played in Chromium, and pixels of the shadows, the forecast, the map and its crosses are read back.
 
 No test listens to the sound. A cloud's puffs only roughly fill the outline that casts its shadow, so
 go by the shadow.

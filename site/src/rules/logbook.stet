@@ -6,7 +6,7 @@ import ./village { Village }
 
 const ticks_per_sample = 4
 
-// A shuffle along one hilltop isn't a hop, but a whole lap back to it is.
+// A shuffle along one hilltop doesn't end a hop there, but a whole lap back to it does.
 pub const shortest_hop = 4 * hilltop_reach
 
 pub data Sample { at: Point, warmth: Warmth }
@@ -33,6 +33,8 @@ pub fn Hop.start(self) -> Point { @track[0].at }
 
 pub fn Hop.end(self) -> Point { @track[@track.size - 1].at }
 
+fn Hop.has_fallen(self) -> Bool { not @collapses.is_empty() }
+
 fn Hop.extend(edit self, tick: Tick, balloon: Balloon) {
   @coldest = min(@coldest, balloon.warmth)
   @warmest = max(@warmest, balloon.warmth)
@@ -53,16 +55,18 @@ pub fn Logbook.record(edit self, tick: Tick, balloon: Balloon, village: Village?
   @current.extend(tick, balloon)
   here = village else return
 
-  if here != @current.from or balloon.basket.x - @current.start().x > shortest_hop {
+  has_arrived = here != @current.from or balloon.basket.x - @current.start().x > shortest_hop
+  if has_arrived {
     @finished.push(Hop { ..@current, arrival: Arrival { village: here, tick, delivered } })
   }
 
-  @current = Hop(here, tick, balloon)
+  // After a fall, anchoring on the hilltop that was being left is only a stop along the hop.
+  if has_arrived or not @current.has_fallen() { @current = Hop(here, tick, balloon) }
 }
 
 // Every hop so far, including one that's still under way.
 pub fn Logbook.hops(self) -> List<Hop> {
-  if @current.track.size > 1 { @finished + [@current] } else { @finished }
+  if @current.track.size > 1 or @current.has_fallen() { @finished + [@current] } else { @finished }
 }
 
 // The cold landings of all the hops that the postcard is given, in order.
