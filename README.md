@@ -54,6 +54,8 @@ these are **proved** of every step, whatever the hills, the weather and the pres
   readdressed, and none stays in the bag while the balloon is anchored at its village.
 - **Every cold landing is in exactly one hop,** at the place where it happened, whatever is pressed
   afterward. The hops list none that didn't happen.
+- **The hops' deliveries add up to the number on the stamp,** since each step adds as many to one as to
+  the other. That's given that no village writes to itself.
 - The basket never passes into a hill, and nothing changes after sunset.
 
 The proofs take the ground's height, the sun's slant, and which hilltop is under the anchor from the
@@ -64,12 +66,14 @@ These are **only tested**:
 - Those shared functions, and that a clear line does warm and lift the balloon. Sun and shade are
   compared with a slow walk up the line.
 - That the forecast comes true, and the advice fits.
+- That a day starts with no hops and no deliveries, and that no village writes to itself.
 - Where each hop starts and ends, its warmth, and which hop has each fall and delivery. The logbook is
   compared with a watcher's, for three test pilots and for random presses.
 - That waiting for the shadows pays. Over 20 days, a patient test pilot beats a hasty one, and delivers
   everything on at least half. Nothing promises that every day allows all 18.
 - The page: holding, pausing, best scores, the instruments, the postcard and small screens. Whole days
-  are played in Chromium, and pixels of the shadows, the forecast, the map and its crosses are read back.
+  are played in Chromium, and pixels of the shadows, the forecast, the map and its crosses are read
+  back.
 
 No test listens to the sound. A cloud's puffs only roughly fill the outline that casts its shadow, so
 go by the shadow.

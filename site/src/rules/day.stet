@@ -1,7 +1,7 @@
 // One day's round. A Day can only change by `step`, so its claims hold whatever the page does.
 import random
 import ./balloon { Balloon, collapse_ticks, is_above_ground, is_fairly_anchored, sees_sun }
-import ./logbook { Logbook, cold_landings }
+import ./logbook { Logbook, cold_landings, deliveries }
 import ./mail { Mail }
 import ./sun { Tick, sunset }
 import ./village { Village, home }
@@ -22,6 +22,10 @@ pub type Day {
   claim if @balloon.collapsed_for > 0 {
     @balloon.collapsed_for <= collapse_ticks
       and @balloon.basket.y == @world.land.height_at(@balloon.basket.x)
+  }
+  // The village that a hop left has had its letters, so a stop or a shuffle there delivers nothing.
+  claim every letter in @mail.letters {
+    if letter.stage == :carried and letter.from != letter.to { letter.to != @logbook.current.from }
   }
 
 pub fn Day.new(take world: World, take mail: Mail) -> Day {
@@ -87,6 +91,12 @@ pub fn Day.step(edit self, is_holding: Bool) {
     cold_landings(@logbook) == cold_landings(old @logbook) + [@balloon.basket]
   } else {
     cold_landings(@logbook) == cold_landings(old @logbook)
+  }
+
+  // The hops' deliveries keep pace with the stamp's, given that no village writes to itself.
+  claim if every letter in old @mail.letters { letter.from != letter.to } {
+    deliveries(@logbook) - deliveries(old @logbook)
+      == @mail.delivered_count() - old @mail.delivered_count()
   }
 
   if @is_over() { return }

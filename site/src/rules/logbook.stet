@@ -45,6 +45,7 @@ fn Hop.extend(edit self, tick: Tick, balloon: Balloon) {
 }
 
 pub type Logbook { pub readonly finished: List<Hop>, pub readonly current: Hop }
+  claim @current.arrival is none
 
 pub fn Logbook.new(village: Village, balloon: Balloon) -> Logbook {
   Logbook { finished: [], current: Hop(village, 0, balloon) }
@@ -72,4 +73,9 @@ pub fn Logbook.hops(self) -> List<Hop> {
 // The cold landings of all the hops that the postcard is given, in order.
 pub spec fn cold_landings(logbook: Logbook) -> [Point] {
   logbook.hops().flat_map(hop => hop.collapses)
+}
+
+// The letters that those hops say they delivered, all told.
+pub spec fn deliveries(logbook: Logbook) -> Int {
+  logbook.hops().sum(hop => hop.arrival?.delivered else 0)
 }
