@@ -3,7 +3,7 @@ import ./balloon { hard_landing, rope_length, warmth_to_float }
 import ./day { Day }
 import ./land { hilltop_reach, meter }
 import ./logbook { shortest_hop }
-import ./sun { ticks_per_second }
+import ./sun { sunset, ticks_per_second }
 import ./village { Village }
 
 pub data Advice { text: Text, is_urgent: Bool = false }
@@ -38,7 +38,7 @@ fn adrift(today: Day) -> Advice {
   next = heading(today)
   clearance = basket.y - ground.height_at(basket.x)
   to_go = ground.distance_past(next, basket.x) - 2 * hilltop_reach
-  if to_go <= 0 and clearance <= rope_length {
+  if to_go <= 0 and clearance <= rope_length and would_catch(today, next) {
     Advice { text: "Over {next.title}. Hold now!", is_urgent: true }
   } else if to_go < 300 * meter and basket.y > ground.summit(next).y + rope_length {
     Advice { text: "Too high for the rope at {next.title}. Hold to sink." }
@@ -46,7 +46,22 @@ fn adrift(today: Day) -> Advice {
     Advice { text: "Sinking fast! Hold to catch the ground.", is_urgent: true }
   } else if clearance == 0 {
     Advice { text: "On the ground, until the sun lifts you." }
+  } else if to_go <= 0 {
+    Advice { text: "Drifting past {next.title}." }
   } else {
     Advice { text: "Drifting toward {next.title}." }
   }
+}
+
+// Whether a hold from now on would catch the hilltop below. The rope takes half a second to pay
+// out, and by then the balloon may have passed the far flag, or climbed out of reach.
+fn would_catch(today: Day, below: Village) -> Bool {
+  var craft = copy today.balloon
+  for tick in today.tick..sunset {
+    if not today.world.land.is_on_hilltop(below, craft.basket.x) { break }
+    craft.step(today.world, tick, true)
+    if craft.grip is not none { return true }
+  }
+
+  false
 }

@@ -1,22 +1,66 @@
+import ./balloon { Balloon }
 import ./mail { Letter, Mail }
-import ./pilots { Pilot }
+import ./pilots { Masher, Pilot }
 import ./samples { overcast, plain }
 import ./world { World }
 
-test "“Hold now!” is said just when a trailing anchor would catch the next hilltop" (seed: u8) {
+// The balloon of a player who holds from now on, once the anchor has caught or the sun has set.
+fn after_holding(today: Day) -> Balloon {
+  var craft = copy today.balloon
+  for tick in today.tick..sunset {
+    if craft.grip is not none { break }
+    craft.step(today.world, tick, true)
+  }
+
+  craft
+}
+
+fn is_on_next_hilltop(craft: Balloon, today: Day) -> Bool {
+  summit = today.world.land.summit_on_lap(heading(today), today.balloon.basket.x)
+  craft.grip is some(grip) and (grip.x - summit.x).abs() <= 80 * meter
+}
+
+fn expect_fitting_advice(today: Day) {
+  if today.balloon.grip is none and today.balloon.collapsed_for == 0 {
+    var trailing = Balloon { ..today.balloon, rope: rope_length }
+    trailing.step(today.world, today.tick, true)
+    catches =
+      is_on_next_hilltop(trailing, today) and is_on_next_hilltop(after_holding(today), today)
+    hold_now = Advice { text: "Over {heading(today).title}. Hold now!", is_urgent: true }
+    expect (for_day(today) == hold_now) == catches
+  }
+
+  if today.anchored_at() is some(here) { expect heading(today) == here.downwind(1) }
+}
+
+test "“Hold now!” is said just when the next hilltop is in reach, and a hold would catch it" (
+  seed: u8,
+) {
   var today = Day.generate(seed)
   while today.tick < 2000 {
-    if today.balloon.grip is none and today.balloon.collapsed_for == 0 {
-      var trailing = copy today.balloon
-      trailing.rope = rope_length
-      trailing.step(today.world, today.tick, true)
-      catches =
-        trailing.grip is some(grip) and today.world.land.village_at(grip.x) == heading(today)
-      expect (for_day(today).text == "Over {heading(today).title}. Hold now!") == catches
+    expect_fitting_advice(today)
+    today.step(Pilot.hasty.holds(today))
+  }
+}
+
+test "the advice fits all day, whatever is pressed" (seed: u16, presses_seed: u16) {
+  var today = Day.generate(seed), masher = Masher(presses_seed)
+  while not today.is_over() and not today.mail.is_all_delivered() {
+    expect_fitting_advice(today)
+    today.step(masher.holds())
+  }
+}
+
+test "“Hold now!” isn't said when the hilltop would be gone before the rope was down" {
+  var today = Day.generate(1)
+  while not today.is_over() {
+    if for_day(today).text.ends_with("Hold now!") {
+      var obeyed = copy today
+      while obeyed.balloon.grip is none and not obeyed.is_over() { obeyed.step(true) }
+      expect obeyed.anchored_at() == heading(today)
     }
 
-    if today.anchored_at() is some(here) { expect heading(today) == here.downwind(1) }
-    today.step(Pilot.hasty.holds(today))
+    today.step(false)
   }
 }
 

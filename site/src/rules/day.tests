@@ -1,7 +1,7 @@
 import ./land { Point, hilltop_reach, lap_length, meter }
 import ./logbook { Arrival, Hop }
 import ./mail { Letter }
-import ./pilots { Pilot }
+import ./pilots { Masher, Pilot }
 import ./samples { plain }
 
 fn play(edit day: Day, ticks: Int, is_holding: Bool) {
@@ -80,12 +80,8 @@ test "the logbook agrees with someone who watched the whole day" (seed: u16, pil
 }
 
 test "the logbook agrees with that watcher whatever is pressed" (seed: u16, presses_seed: u16) {
-  var rng = random.new(presses_seed), is_holding = true
-  mean_ticks = [5, 40, 160, 400][rng.below(4)]
-  expect_true_logbook(seed, _ => {
-    if rng.below(mean_ticks) == 0 { is_holding = not is_holding }
-    is_holding
-  })
+  var masher = Masher(presses_seed)
+  expect_true_logbook(seed, _ => masher.holds())
 }
 
 test "after a fall and a stop on a hilltop, a whole lap back to it ends the hop" {

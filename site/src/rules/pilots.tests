@@ -1,4 +1,5 @@
 // Players for the tests, who have only the one button that a person has.
+import random { Rng }
 import ./balloon { Balloon, rope_length }
 import ./day { Day }
 import ./land { hilltop_reach, meter }
@@ -41,4 +42,18 @@ pub fn Pilot.fly(self, seed: Int) -> Day {
   var day = Day.generate(seed)
   while not day.is_over() { day.step(@holds(day)) }
   day
+}
+
+// A player who presses at random. The seed also sets the pace, from a flutter to ten-second holds.
+pub type Masher { rng: Rng, mean_ticks: Int, is_holding: Bool = true }
+
+pub fn Masher.new(seed: Int) -> Masher {
+  var rng = random.new(seed)
+  mean_ticks = [5, 40, 160, 400][rng.below(4)]
+  Masher { rng, mean_ticks }
+}
+
+pub fn Masher.holds(edit self) -> Bool {
+  if @rng.below(@mean_ticks) == 0 { @is_holding = not @is_holding }
+  @is_holding
 }
