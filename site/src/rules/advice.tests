@@ -1,51 +1,88 @@
 import ./balloon { Balloon }
+import ./land { Point }
 import ./mail { Letter, Mail }
 import ./pilots { Masher, Pilot }
 import ./samples { overcast, plain }
 import ./world { World }
 
-// The balloon of a player who holds from now on, once the anchor has caught or the sun has set.
+// The balloon of a player who holds from now on, once it has caught or fallen, or at sunset.
 fn after_holding(today: Day) -> Balloon {
   var craft = copy today.balloon
   for tick in today.tick..sunset {
-    if craft.grip is not none { break }
+    if craft.grip is not none or craft.collapsed_for > 0 { break }
     craft.step(today.world, tick, true)
   }
 
   craft
 }
 
-fn is_on_next_hilltop(craft: Balloon, today: Day) -> Bool {
-  summit = today.world.land.summit_on_lap(heading(today), today.balloon.basket.x)
-  craft.grip is some(grip) and (grip.x - summit.x).abs() <= 80 * meter
+// The first hilltop whose far flag is still ahead, leaving out the one that the hop started on.
+fn hilltop_ahead(today: Day) -> (Village, Point) {
+  (ground, hop) = (today.world.land, today.logbook.current)
+  x = today.balloon.grip?.x else today.balloon.basket.x
+  var village = hop.from, summit = ground.summit_on_lap(hop.from, hop.start().x)
+  loop {
+    village = village.downwind(1)
+    summit = ground.summit_on_lap(village, summit.x + 700 * meter)
+    if x <= summit.x + 80 * meter { return (village, summit) }
+  }
+}
+
+// A plain model of the advice, which shares neither its limits nor its way of finding the flags.
+fn fitting_line(today: Day) -> Text {
+  (craft, ground) = (today.balloon, today.world.land)
+  (next, summit) = hilltop_ahead(today)
+  if today.mail.delivered_count() == 18 { return "Every letter is delivered. Enjoy the sunset." }
+  if craft.collapsed_for > 0 { return "You came down cold. Shaking out the balloon…" }
+  if craft.grip is some(grip) {
+    place = ground.village_at(grip.x).map(here => "at {here.title}") else "short of {next.title}"
+    if craft.warmth <= warmth_to_float(craft.basket.y) {
+      return "Anchored {place}. Hold on and warm up."
+    }
+
+    return "Anchored {place}. Let go when the dots cross the valley."
+  }
+
+  to_near_flag = summit.x - 80 * meter - craft.basket.x
+  is_in_reach = craft.basket.y - summit.y <= 125 * meter
+  if to_near_flag <= 0 and is_in_reach and after_holding(today).grip is some(grip) {
+    if (grip.x - summit.x).abs() <= 80 * meter { return "Over {next.title}. Hold now!" }
+  }
+
+  floor = ground.height_at(craft.basket.x)
+  if to_near_flag < 300 * meter and not is_in_reach {
+    "Too high for the rope at {next.title}. Hold to sink."
+  } else if craft.climb <= -22 and craft.basket.y + craft.climb * 2 * ticks_per_second < floor {
+    "Sinking fast! Hold to catch the ground."
+  } else if craft.basket.y == floor {
+    "On the ground, until the sun lifts you."
+  } else {
+    "Drifting {if to_near_flag <= 0 { "past" } else { "toward" }} {next.title}."
+  }
 }
 
 fn expect_fitting_advice(today: Day) {
-  if today.balloon.grip is none and today.balloon.collapsed_for == 0 {
-    var trailing = Balloon { ..today.balloon, rope: rope_length }
-    trailing.step(today.world, today.tick, true)
-    catches =
-      is_on_next_hilltop(trailing, today) and is_on_next_hilltop(after_holding(today), today)
-    hold_now = Advice { text: "Over {heading(today).title}. Hold now!", is_urgent: true }
-    expect (for_day(today) == hold_now) == catches
-  }
-
+  Advice { text, is_urgent } = for_day(today)
+  expect heading(today) == hilltop_ahead(today).0
   if today.anchored_at() is some(here) { expect heading(today) == here.downwind(1) }
+  expect text == fitting_line(today)
+  expect is_urgent == text.has('!')
+
+  // Whatever it says, a player who is told to hold, and does, doesn't come down cold.
+  if text.contains("Hold") { expect after_holding(today).collapsed_for == 0 }
 }
 
-test "“Hold now!” is said just when the next hilltop is in reach, and a hold would catch it" (
-  seed: u8,
-) {
+test "the advice fits all day, for each pilot" (seed: u8, pilot: Pilot) {
   var today = Day.generate(seed)
-  while today.tick < 2000 {
+  while not today.is_over() {
     expect_fitting_advice(today)
-    today.step(Pilot.hasty.holds(today))
+    today.step(pilot.holds(today))
   }
 }
 
 test "the advice fits all day, whatever is pressed" (seed: u16, presses_seed: u16) {
   var today = Day.generate(seed), masher = Masher(presses_seed)
-  while not today.is_over() and not today.mail.is_all_delivered() {
+  while not today.is_over() {
     expect_fitting_advice(today)
     today.step(masher.holds())
   }

@@ -1,4 +1,4 @@
-import ./pilots { Pilot }
+import ./pilots { Masher, Pilot }
 import ./sun { Tick }
 
 test "the forecast comes true for a player who lets go" (seed: u16, pilot: Pilot, start: Tick) {
@@ -13,4 +13,47 @@ test "the forecast comes true for a player who lets go" (seed: u16, pilot: Pilot
   }
 
   expect forecast.size == 28 or start > sunset - 280 or today.balloon.collapsed_for > 0
+}
+
+// What becomes of a player who lets go, noted four times a second for seven seconds, or until a
+// fall or the sunset.
+fn marks_lived(take today: Day) -> List<Mark> {
+  var lived = List<Mark>()
+  for ticks in 1..=280 {
+    if today.is_over() or today.balloon.collapsed_for > 0 { break }
+    today.step(false)
+    at = today.balloon.basket
+    if today.balloon.collapsed_for > 0 {
+      lived.push(Mark { at, outlook: :collapse })
+    } else if ticks % 10 == 0 {
+      lived.push(Mark { at, outlook: if today.is_sunlit() { :sun } else { :shade } })
+    }
+  }
+
+  lived
+}
+
+test "the forecast is just what letting go brings, whatever was pressed before" (
+  seed: u16,
+  presses_seed: u16,
+) {
+  var today = Day.generate(seed), masher = Masher(presses_seed)
+  while not today.is_over() {
+    // An odd gap starts the forecasts at every tick between two marks.
+    for _ in 0..97 { today.step(masher.holds()) }
+    expect marks(today) == marks_lived(today)
+  }
+}
+
+test "the forecast ends in a cross up to a fall, and is empty while the balloon lies there" {
+  var today = Day.generate(1), last_marks = List<Mark?>()
+  for _ in 0..680 { today.step(true) }
+  while today.balloon.collapsed_for == 0 and not today.is_over() {
+    last_marks.push(marks(today).last())
+    today.step(false)
+  }
+
+  cross = Mark { at: today.balloon.basket, outlook: :collapse }
+  expect last_marks.size > ticks_per_mark and last_marks.all(mark => mark == cross)
+  expect marks(today) == []
 }
