@@ -2,7 +2,7 @@
 import random
 import ./balloon { Balloon, collapse_ticks, is_above_ground, is_fairly_anchored, sees_sun }
 import ./logbook { Logbook, cold_landings, deliveries }
-import ./mail { Mail }
+import ./mail { Letter, Mail }
 import ./sun { Tick, sunset }
 import ./village { Village, home }
 import ./world { World }
@@ -66,16 +66,38 @@ pub fn Day.step(edit self, is_holding: Bool) {
   claim if is_holding and old @balloon.grip is not none { @balloon.grip == old @balloon.grip }
   claim if is_daytime and is_holding and clearance <= @balloon.rope { @balloon.grip is not none }
 
-  // No letter is lost, copied or readdressed, and one that's been delivered never changes again.
+  // No letter is lost, copied or rewritten, and one that's been delivered never changes again.
   claim @mail.letters.size == old @mail.letters.size
   claim every i, was in old @mail.letters {
-    @mail.letters[i].to == was.to and (if was.is_delivered() { @mail.letters[i] == was })
+    @mail.letters[i] == Letter { ..was, stage: @mail.letters[i].stage }
+      and (if was.is_delivered() { @mail.letters[i] == was })
+  }
+
+  // A letter leaves its sender only for the bag, and only with the anchor holding on that hilltop.
+  claim every i, was in old @mail.letters {
+    if was.stage == :waiting and @mail.letters[i].stage != :waiting {
+      @mail.letters[i].stage == :carried and is_anchored_on(self, was.from)
+    }
+  }
+
+  // A letter leaves the bag only by being delivered, and is marked with that village and time.
+  claim every i, was in old @mail.letters {
+    if was.stage == :carried and @mail.letters[i].stage != :carried {
+      @mail.letters[i].stage == :delivered(was.to, @tick)
+    }
   }
 
   // A letter is delivered only from the bag, and only with the anchor holding on its own hilltop.
   claim every i, was in old @mail.letters {
     if @mail.letters[i].is_delivered() and not was.is_delivered() {
       was.stage == :carried and is_anchored_on(self, was.to)
+    }
+  }
+
+  // No letter is left waiting while the balloon is anchored at its sender's village.
+  claim every i, was in old @mail.letters {
+    if is_daytime and was.stage == :waiting and @anchored_at() == was.from {
+      @mail.letters[i].stage == :carried
     }
   }
 
