@@ -1,5 +1,5 @@
 import ./balloon { Balloon }
-import ./land { Point }
+import ./land { Land, Point }
 import ./mail { Letter, Mail }
 import ./pilots { Masher, Pilot }
 import ./samples { overcast, plain }
@@ -125,7 +125,9 @@ test "a cloudless crossing climbs too high" {
 
 test "a cold crossing gets its warning in time to catch the ground" {
   var world = overcast()
-  world.land.summits[1] += 300 * meter
+  var summits = world.land.summits
+  summits[1] += 300 * meter
+  world.land = Land(world.land.heights, summits)
   expect lines_heard(world, 20, false) == [
     "Drifting toward Bellcombe.",
     "Sinking fast! Hold to catch the ground.",

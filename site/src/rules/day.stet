@@ -1,6 +1,7 @@
 // One day's round. A Day can only change by `step`, so its claims hold whatever the page does.
 import random
 import ./balloon { Balloon, collapse_ticks, is_above_ground, is_fairly_anchored, sees_sun }
+import ./land { is_between_flags }
 import ./logbook { Logbook, cold_landings, deliveries }
 import ./mail { Letter, Mail }
 import ./sun { Tick, sunset }
@@ -47,7 +48,7 @@ pub fn Day.is_sunlit(self) -> Bool { @world.is_sunlit(@balloon.envelope(), @tick
 pub fn Day.anchored_at(self) -> Village? { @world.land.village_at((try @balloon.grip).x) }
 
 spec fn is_anchored_on(day: Day, village: Village) -> Bool {
-  day.balloon.grip is some(grip) and day.world.land.is_on_hilltop(village, grip.x)
+  day.balloon.grip is some(grip) and is_between_flags(day.world.land, village, grip.x)
 }
 
 pub fn Day.step(edit self, is_holding: Bool) {
@@ -96,14 +97,14 @@ pub fn Day.step(edit self, is_holding: Bool) {
 
   // No letter is left waiting while the balloon is anchored at its sender's village.
   claim every i, was in old @mail.letters {
-    if is_daytime and was.stage == :waiting and @anchored_at() == was.from {
+    if is_daytime and was.stage == :waiting and is_anchored_on(self, was.from) {
       @mail.letters[i].stage == :carried
     }
   }
 
   // No letter stays in the bag while the balloon is anchored at its village.
   claim every i, was in old @mail.letters {
-    if is_daytime and was.stage == :carried and @anchored_at() == was.to {
+    if is_daytime and was.stage == :carried and is_anchored_on(self, was.to) {
       @mail.letters[i].is_delivered()
     }
   }

@@ -22,12 +22,35 @@ pub type Height = Int where 0 <= it <= highest_ground
 // x grows downwind, and keeps growing from one lap to the next. y is the height above the sea.
 pub data Point { x: Int, y: Int }
 
-pub data Land { heights: List<Height>, summits: List<Int> }
+pub type Land { pub heights: List<Height>, pub readonly summits: List<Int> }
   where heights.size == post_count and summits.size == village_count
+  claim are_spread_out(@summits)
+
+// Each village has a hilltop. They lie within one lap, in order, and no two of them touch.
+spec fn are_spread_out(summits: [Int]) -> Bool {
+  summits.size == village_count
+    and summits.all(x => hilltop_reach <= x < lap_length - hilltop_reach)
+    and every hill in 1..village_count { summits[hill] - summits[hill - 1] > 2 * hilltop_reach }
+}
+
+pub fn Land.new(take heights: List<Height>, take summits: List<Int>) -> Land {
+  proved require are_spread_out(summits)
+
+  Land { heights, summits }
+}
 
 pub fn Land.post_height(self, post: Int) -> Height { @heights[post.floor_mod(post_count)] }
 
 pub fn Land.height_at(self, x: Int) -> Int {
+  // It's on the straight line between the posts on either side, rounded down to a centimeter.
+  claim every left: Int {
+    if left * post_gap <= x < (left + 1) * post_gap {
+      start = @heights[left.floor_mod(post_count)]
+      rise = @heights[(left + 1).floor_mod(post_count)] - start
+      result == start + (rise * (x - left * post_gap)).floor_div(post_gap)
+    }
+  }
+
   post = x.floor_div(post_gap)
   past = x.floor_mod(post_gap)
   (@post_height(post) * (post_gap - past) + @post_height(post + 1) * past) / post_gap
@@ -45,11 +68,25 @@ pub fn Land.summit_on_lap(self, village: Village, x: Int) -> Point {
   Point { ..first, x: first.x + x.floor_div(lap_length) * lap_length }
 }
 
+// This is what "on a village's hilltop" means in every claim.
+pub spec fn is_between_flags(ground: Land, village: Village, x: Int) -> Bool {
+  any lap: Int {
+    (x - ground.summits[Int(village)] - lap * lap_length).abs() <= 80 * meter
+  }
+}
+
 pub fn Land.is_on_hilltop(self, village: Village, x: Int) -> Bool {
-  (x.floor_mod(lap_length) - @summits[Int(village)]).abs() <= hilltop_reach
+  claim result == is_between_flags(self, village, x)
+
+  past_summit = x.floor_mod(lap_length) - @summits[Int(village)]
+  spec lap = x.floor_div(lap_length)
+  prove past_summit.abs() == (x - @summits[Int(village)] - lap * lap_length).abs()
+  past_summit.abs() <= hilltop_reach
 }
 
 pub fn Land.village_at(self, x: Int) -> Village? {
+  claim every village: Village { (result == village) == is_between_flags(self, village, x) }
+
   Village.all.first_where(village => @is_on_hilltop(village, x))
 }
 
@@ -82,7 +119,7 @@ pub fn Land.generate(edit rng: Rng) -> Land {
     }
   }
 
-  Land { heights, summits: peaks.map(peak => peak.post * post_gap) }
+  Land(heights, peaks.map(peak => peak.post * post_gap))
 }
 
 // The ground is level on each hilltop, and swings down to the valley's floor between them.

@@ -1,10 +1,11 @@
 import random
+import ./samples { plain }
 
 test "the ground runs straight between posts, and the last post leads to the first" {
   var heights: List<Height> = List.filled(post_count, 0)
   heights[0] = 4000
   heights[1] = 2000
-  land = Land { heights, summits: List.filled(village_count, 0) }
+  land = Land(heights, plain().land.summits)
   expect [0, 250, 1000, 1500].map(x => land.height_at(x)) == [4000, 3500, 2000, 1000]
   expect land.height_at(-250) == 3000 and land.height_at(lap_length + 250) == 3500
 }

@@ -12,7 +12,7 @@ pub fn at(x_meters: Int, y_meters: Int) -> Point {
 pub fn plain() -> World {
   heights: List<Height> = List.filled(lap_length / post_gap, 100 * meter)
   summits = List.filled_by(village_count, hill => (350 + 700 * hill) * meter)
-  World { land: Land { heights, summits }, clouds: [] }
+  World { land: Land(heights, summits), clouds: [] }
 }
 
 pub fn overcast() -> World {
