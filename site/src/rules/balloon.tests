@@ -33,6 +33,35 @@ test "the anchor catches from 125 m up, and not from a centimeter higher" {
   expect balloon.grip == if spare == 0 { some(at(0, 100)) } else { none }
 }
 
+test "a stowed anchor takes 21 ticks to pay out, and as long to haul in" {
+  var balloon = floating_at(400), ropes = List<Int>()
+  for tick in 0..44 {
+    balloon.step(plain(), tick, tick < 22)
+    ropes.push(balloon.rope / meter)
+  }
+
+  expect ropes[..2] == [6, 12] and ropes[19..24] == [120, 125, 125, 119, 113]
+  expect ropes[41..] == [5, 0, 0]
+}
+
+test "a stowed anchor catches on the tick when enough rope is out" {
+  // From 124 m, the anchor has dragged the basket below 120 m by the time that much is out.
+  (clearance, ticks) = each((0, 1), (6, 1), (7, 2), (63, 11), (124, 20))
+  var balloon = floating_at(100 + clearance)
+  for tick in 0..ticks {
+    expect balloon.grip is none
+    balloon.step(plain(), tick, true)
+  }
+
+  expect balloon.grip is not none
+}
+
+test "letting go at a mooring leaves only the taut rope to haul in" {
+  var balloon = Balloon.moored_at(at(0, 100))
+  balloon.step(plain(), 0, false)
+  expect balloon.rope == (34 - 6) * meter
+}
+
 test "a balloon that's caught is winched down to its mooring, and stays there" {
   balloon = after(20, floating_at(200), plain(), true)
   grip = balloon.grip else panic("the anchor didn't hold")

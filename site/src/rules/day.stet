@@ -1,7 +1,7 @@
 // One day's round. A Day can only change by `step`, so its claims hold whatever the page does.
 import random
 import ./balloon { Balloon, collapse_ticks, is_above_ground, is_fairly_anchored, sees_sun }
-import ./land { is_between_flags }
+import ./land { is_between_flags, meter }
 import ./logbook { Logbook, cold_landings, deliveries }
 import ./mail { Letter, Mail }
 import ./sun { Tick, sunset }
@@ -66,6 +66,15 @@ pub fn Day.step(edit self, is_holding: Bool) {
   claim if is_daytime and not is_holding { @balloon.grip is none }
   claim if is_holding and old @balloon.grip is not none { @balloon.grip == old @balloon.grip }
   claim if is_daytime and is_holding and clearance <= @balloon.rope { @balloon.grip is not none }
+  claim if old @balloon.grip is none and @balloon.grip is some(grip) {
+    grip.x == old @balloon.basket.x and clearance <= @balloon.rope
+  }
+
+  // A held rope pays out at 6 m a tick until all 125 m are out. Let go, it comes in no slower.
+  claim if is_daytime and is_holding {
+    @balloon.rope == min(old @balloon.rope + 6 * meter, 125 * meter)
+  }
+  claim if is_daytime and not is_holding { @balloon.rope <= max(old @balloon.rope - 6 * meter, 0) }
 
   // No letter is lost, copied or rewritten, and one that's been delivered never changes again.
   claim @mail.letters.size == old @mail.letters.size
