@@ -69,6 +69,10 @@ pub spec fn is_above_ground(balloon: Balloon, ground: Land) -> Bool {
   balloon.basket.y >= ground.height_at(balloon.basket.x)
 }
 
+pub spec fn has_landed(was: Balloon, balloon: Balloon, ground: Land) -> Bool {
+  balloon.basket.y < was.basket.y and balloon.basket.y == ground.height_at(balloon.basket.x)
+}
+
 pub fn Balloon.step(edit self, world: World, tick: Tick, is_holding: Bool) {
   claim if @warmth > old @warmth { sees_sun(old self, world, tick) }
   claim if @basket.y > old @basket.y { sees_sun(old self, world, tick) }
@@ -129,6 +133,13 @@ fn Balloon.ride_at_anchor(edit self, ground: Land, grip: Point) {
 }
 
 fn Balloon.fly(edit self, ground: Land) {
+  // A landing is hard from 8.8 m a second. A softer one costs neither warmth nor time.
+  claim if has_landed(old self, self, ground) and -old @climb * ticks_per_second >= 880 {
+    @warmth == 0 and @collapsed_for == 5 * ticks_per_second
+  } else {
+    @warmth == old @warmth and @collapsed_for == old @collapsed_for
+  }
+
   next = @next_point(ground)
   touches_down = next.y < @basket.y and next.y == ground.height_at(next.x)
   if touches_down and @climb <= -hard_landing {

@@ -1,4 +1,5 @@
 import ./clouds { Layer }
+import ./pilots { Masher }
 import ./samples { at, overcast, plain }
 import ./sun { sunset }
 
@@ -83,6 +84,46 @@ test "a balloon that comes down cold collapses, and flies again once the sun has
   expect fallen.basket.y == 100 * meter and fallen.warmth == 0 and fallen.collapsed_for > 0
   expect after(3, fallen, plain(), false).basket == fallen.basket
   expect after(11, fallen, plain(), false).basket.y > 120 * meter
+}
+
+// A balloon this cold gains 4 cm a tick on its way down, so it meets the plain at `speed`.
+fn about_to_land(speed: Int) -> Balloon {
+  Balloon { basket: Point { x: 0, y: 100 * meter + 1 }, warmth: 10_000, climb: 4 - speed }
+}
+
+test "a landing is hard at 22 cm a tick, and not at 21" {
+  world = each(plain(), overcast())
+  var soft = about_to_land(21), hard = about_to_land(22)
+  soft.step(world, 0, false)
+  hard.step(world, 0, false)
+  expect soft.basket == at(0, 100) and soft.collapsed_for == 0 and soft.warmth > 9000
+  expect hard.basket == at(0, 100) and hard.collapsed_for > 0 and hard.warmth == 0
+}
+
+test "a collapsed balloon lies cold in the sun for just five seconds, whatever is pressed" (
+  presses_seed: u16,
+) {
+  world = plain()
+  var balloon = about_to_land(22), masher = Masher(presses_seed)
+  balloon.step(world, 0, false)
+  for tick in 1..=200 {
+    balloon.step(world, tick, masher.holds())
+    expect balloon.basket == at(0, 100) and balloon.warmth == 0
+  }
+
+  balloon.step(world, 201, masher.holds())
+  expect balloon.warmth > 0
+}
+
+test "a hold on the very last tick saves any fall" (seed: u16, presses_seed: u16) {
+  world = World.generate(seed)
+  var balloon = Balloon.moored_at(world.land.summit(:applegarth)), masher = Masher(presses_seed)
+  for tick in 0..sunset {
+    var held = copy balloon
+    held.step(world, tick, true)
+    expect held.collapsed_for <= balloon.collapsed_for
+    balloon.step(world, tick, masher.holds())
+  }
 }
 
 test "a cold balloon that's anchored in time settles without collapsing" {

@@ -1,10 +1,10 @@
 // One day's round. A Day can only change by `step`, so its claims hold whatever the page does.
 import random
-import ./balloon { Balloon, collapse_ticks, is_above_ground, is_fairly_anchored, sees_sun }
+import ./balloon { Balloon, collapse_ticks, has_landed, is_above_ground, is_fairly_anchored, sees_sun }
 import ./land { is_between_flags, meter }
 import ./logbook { Logbook, cold_landings, deliveries }
 import ./mail { Letter, Mail }
-import ./sun { Tick, sunset }
+import ./sun { Tick, sunset, ticks_per_second }
 import ./village { Village, home }
 import ./world { World }
 
@@ -19,9 +19,10 @@ pub type Day {
   claim is_fairly_anchored(@balloon, @world.land)
   // The basket never passes into a hill.
   claim is_above_ground(@balloon, @world.land)
-  // A collapsed balloon lies on the ground, so it can't fall again until it's been shaken out.
+  // A collapsed balloon lies cold on the ground, so it can't fall again until it's been shaken out.
   claim if @balloon.collapsed_for > 0 {
     @balloon.collapsed_for <= collapse_ticks
+      and @balloon.warmth == 0
       and @balloon.basket.y == @world.land.height_at(@balloon.basket.x)
   }
   // The village that a hop left has had its letters, so a stop or a shuffle there delivers nothing.
@@ -51,6 +52,14 @@ spec fn is_anchored_on(day: Day, village: Village) -> Bool {
   day.balloon.grip is some(grip) and is_between_flags(day.world.land, village, grip.x)
 }
 
+spec fn has_fallen(was: Day, day: Day) -> Bool {
+  was.balloon.collapsed_for == 0 and day.balloon.collapsed_for > 0
+}
+
+spec fn has_landed_adrift(was: Day, day: Day) -> Bool {
+  day.balloon.grip is none and has_landed(was.balloon, day.balloon, day.world.land)
+}
+
 pub fn Day.step(edit self, is_holding: Bool) {
   // The day ends at sunset, and nothing changes after that.
   claim if old @tick == sunset { identical(self, old self) } else { @tick == old @tick + 1 }
@@ -75,6 +84,16 @@ pub fn Day.step(edit self, is_holding: Bool) {
     @balloon.rope == min(old @balloon.rope + 6 * meter, 125 * meter)
   }
   claim if is_daytime and not is_holding { @balloon.rope <= max(old @balloon.rope - 6 * meter, 0) }
+
+  // Only coming down hard with no anchor is a cold landing, and it costs five seconds. A tick can
+  // change the speed by a few centimeters, so Balloon.fly has the exact threshold.
+  claim if has_fallen(old self, self) { has_landed_adrift(old self, self) and old @balloon.climb <= -18 }
+  claim if has_landed_adrift(old self, self) and old @balloon.climb <= -25 { has_fallen(old self, self) }
+  claim if has_fallen(old self, self) { @balloon.collapsed_for == 5 * ticks_per_second }
+  claim if is_daytime and old @balloon.collapsed_for > 0 {
+    @balloon.collapsed_for == old @balloon.collapsed_for - 1
+      and @balloon.basket == old @balloon.basket
+  }
 
   // No letter is lost, copied or rewritten, and one that's been delivered never changes again.
   claim @mail.letters.size == old @mail.letters.size
@@ -119,7 +138,7 @@ pub fn Day.step(edit self, is_holding: Bool) {
   }
 
   // Each cold landing goes into the hops once, at the place where it happened, and stays there.
-  claim if old @balloon.collapsed_for == 0 and @balloon.collapsed_for > 0 {
+  claim if has_fallen(old self, self) {
     cold_landings(@logbook) == cold_landings(old @logbook) + [@balloon.basket]
   } else {
     cold_landings(@logbook) == cold_landings(old @logbook)
