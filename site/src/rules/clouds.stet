@@ -12,6 +12,7 @@ pub table Layer | base: Int   | thickness: Int | speed: Int | count: Int | usual
 
 // A cloud has a flat base and a flat top, and its shoulders lean in at 45 degrees.
 pub data Cloud { layer: Layer, start_x: Int, half_width: Int }
+  where half_width >= layer.thickness + meter
 
 pub fn Cloud.middle(self, tick: Tick) -> Int { @start_x + @layer.speed * tick }
 
@@ -45,11 +46,33 @@ pub spec fn misses_cloud(cloud: Cloud, line: SunLine, tick: Tick) -> Bool {
   }
 }
 
+// Whether the line is downwind of the cloud's middle when it's `rise` above the base.
+spec fn is_downwind(cloud: Cloud, line: SunLine, tick: Tick, lap: Int, rise: Int) -> Bool {
+  line.from.x * slant_scale + line.slant * (cloud.layer.base + rise - line.from.y)
+    > (cloud.start_x + cloud.layer.speed * tick + lap * lap_length) * slant_scale
+}
+
+// A cloud's top is 2 m wide or more. So a line that runs at most 1 m for each centimeter that it
+// climbs can't get from one side to the other without being inside.
+proof fn keeps_to_one_side(cloud: Cloud, line: SunLine, tick: Tick, lap: Int, rise: Int) {
+  require 0 <= rise <= cloud.layer.thickness
+  claim if misses_cloud(cloud, line, tick) and line.slant.abs() <= meter * slant_scale {
+    is_downwind(cloud, line, tick, lap, rise) == is_downwind(cloud, line, tick, lap, 0)
+      and not is_inside(cloud, line, tick, lap, rise)
+      and not is_inside(cloud, line, tick, lap, 0)
+  }
+
+  if rise > 0 { keeps_to_one_side(cloud, line, tick, lap, rise - 1) }
+}
+
 pub fn Cloud.blocks(self, line: SunLine, tick: Tick) -> Bool {
   claim result or misses_cloud(self, line, tick)
+  claim if result and line.slant.abs() <= meter * slant_scale { not misses_cloud(self, line, tick) }
 
   shadow = @shadow_at(line.from.y, line.slant)
   past_left = (line.from.x - @middle(tick)) * slant_scale - shadow.left
+  spec lap = past_left.floor_div(lap_length * slant_scale)
+  proof keeps_to_one_side(self, line, tick, lap, @layer.thickness)
   past_left.floor_mod(lap_length * slant_scale) <= shadow.right - shadow.left
 }
 

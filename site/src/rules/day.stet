@@ -1,6 +1,8 @@
 // One day's round. A Day can only change by `step`, so its claims hold whatever the page does.
 import random
-import ./balloon { Balloon, collapse_ticks, has_landed, is_above_ground, is_fairly_anchored, sees_sun }
+import ./balloon {
+  Balloon, collapse_ticks, has_landed, is_above_ground, is_fairly_anchored, sees_sun,
+}
 import ./land { is_between_flags, meter }
 import ./logbook { Logbook, cold_landings, deliveries }
 import ./mail { Letter, Mail }
@@ -66,11 +68,23 @@ pub fn Day.step(edit self, is_holding: Bool) {
   claim identical(@world, old @world)
 
   // The balloon warms, and rises, only when its line to the sun is clear.
-  claim if @balloon.warmth > old @balloon.warmth { sees_sun(old @balloon, @world, old @tick) }
-  claim if @balloon.basket.y > old @balloon.basket.y { sees_sun(old @balloon, @world, old @tick) }
+  spec is_line_clear = sees_sun(old @balloon, old @world, old @tick)
+  claim if @balloon.warmth > old @balloon.warmth { is_line_clear }
+  claim if @balloon.basket.y > old @balloon.basket.y { is_line_clear }
+
+  // A clear line does warm a balloon that's standing, up to 99.8%, and shade cools it, to 0.3%.
+  spec is_daytime = old @tick < sunset
+  claim if is_daytime and is_line_clear and old @balloon.warmth < 99_800 {
+    if old @balloon.collapsed_for == 0 and @balloon.collapsed_for == 0 {
+      @balloon.warmth > old @balloon.warmth
+    }
+  }
+
+  claim if is_daytime and not is_line_clear and old @balloon.warmth > 300 {
+    @balloon.warmth < old @balloon.warmth
+  }
 
   // The anchor obeys the button: it comes free, stays put, or catches ground that it can reach.
-  spec is_daytime = old @tick < sunset
   spec clearance = old (@balloon.basket.y - @world.land.height_at(@balloon.basket.x))
   claim if is_daytime and not is_holding { @balloon.grip is none }
   claim if is_holding and old @balloon.grip is not none { @balloon.grip == old @balloon.grip }
@@ -83,12 +97,14 @@ pub fn Day.step(edit self, is_holding: Bool) {
   claim if is_daytime and is_holding {
     @balloon.rope == min(old @balloon.rope + 6 * meter, 125 * meter)
   }
+
   claim if is_daytime and not is_holding { @balloon.rope <= max(old @balloon.rope - 6 * meter, 0) }
 
   // Only coming down hard with no anchor is a cold landing, and it costs five seconds. A tick can
   // change the speed by a few centimeters, so Balloon.fly has the exact threshold.
-  claim if has_fallen(old self, self) { has_landed_adrift(old self, self) and old @balloon.climb <= -18 }
-  claim if has_landed_adrift(old self, self) and old @balloon.climb <= -25 { has_fallen(old self, self) }
+  spec sinking_speed = -old @balloon.climb
+  claim if has_landed_adrift(old self, self) and sinking_speed >= 25 { has_fallen(old self, self) }
+  claim if has_fallen(old self, self) { has_landed_adrift(old self, self) and sinking_speed >= 18 }
   claim if has_fallen(old self, self) { @balloon.collapsed_for == 5 * ticks_per_second }
   claim if is_daytime and old @balloon.collapsed_for > 0 {
     @balloon.collapsed_for == old @balloon.collapsed_for - 1

@@ -29,9 +29,7 @@ pub spec fn is_clear(world: World, line: SunLine, tick: Tick) -> Bool {
 }
 
 pub fn World.is_sunlit(self, point: Point, tick: Tick) -> Bool {
-  claim if result {
-    is_clear(self, SunLine { from: point, slant: slant_at(tick) }, tick)
-  }
+  claim result == is_clear(self, SunLine { from: point, slant: slant_at(tick) }, tick)
 
   line = SunLine { from: point, slant: slant_at(tick) }
   not @clouds.any(cloud => cloud.blocks(line, tick)) and not is_behind_hill(@land, line)
