@@ -29,10 +29,20 @@ pub type Day {
   }
   // The village that a hop left has had its letters, so a stop or a shuffle there delivers nothing.
   claim every letter in @mail.letters {
-    if letter.stage == :carried and letter.from != letter.to { letter.to != @logbook.current.from }
+    if letter.stage == :carried { letter.to != @logbook.current.from }
   }
+  // The hops' deliveries add up to the number on the stamp.
+  claim deliveries(@logbook) == @mail.delivered_count()
 
 pub fn Day.new(take world: World, take mail: Mail) -> Day {
+  proved require every letter in mail.letters { letter.stage == :waiting }
+
+  // A day starts at anchor at home, with no hops, and only that village's letters in the bag.
+  claim result.tick == 0 and is_anchored_on(result, home) and result.logbook.hops().is_empty()
+  claim every letter in result.mail.letters {
+    letter.stage == if letter.from == home { :carried } else { :waiting }
+  }
+
   balloon = Balloon.moored_at(world.land.summit(home))
   mail.call_at(home, 0)
   Day { world, tick: 0, balloon, mail, logbook: Logbook(home, balloon) }
@@ -158,12 +168,6 @@ pub fn Day.step(edit self, is_holding: Bool) {
     cold_landings(@logbook) == cold_landings(old @logbook) + [@balloon.basket]
   } else {
     cold_landings(@logbook) == cold_landings(old @logbook)
-  }
-
-  // The hops' deliveries keep pace with the stamp's, given that no village writes to itself.
-  claim if every letter in old @mail.letters { letter.from != letter.to } {
-    deliveries(@logbook) - deliveries(old @logbook)
-      == @mail.delivered_count() - old @mail.delivered_count()
   }
 
   if @is_over() { return }

@@ -67,15 +67,19 @@ pub fn Logbook.record(edit self, tick: Tick, balloon: Balloon, village: Village?
 
 // Every hop so far, including one that's still under way.
 pub fn Logbook.hops(self) -> List<Hop> {
+  // The postcard is given this list, so it has to have every cold landing and every delivery.
+  claim result.flat_map(hop => hop.collapses) == cold_landings(self)
+  claim result.sum(hop => hop.arrival?.delivered else 0) == deliveries(self)
+
   if @current.track.size > 1 or @current.has_fallen() { @finished + [@current] } else { @finished }
 }
 
-// The cold landings of all the hops that the postcard is given, in order.
+// The cold landings of all the hops, in order.
 pub spec fn cold_landings(logbook: Logbook) -> [Point] {
-  logbook.hops().flat_map(hop => hop.collapses)
+  logbook.finished.flat_map(hop => hop.collapses) + logbook.current.collapses
 }
 
-// The letters that those hops say they delivered, all told.
+// The letters that the hops say they delivered, all told.
 pub spec fn deliveries(logbook: Logbook) -> Int {
-  logbook.hops().sum(hop => hop.arrival?.delivered else 0)
+  logbook.finished.sum(hop => hop.arrival?.delivered else 0)
 }

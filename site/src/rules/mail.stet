@@ -12,8 +12,11 @@ pub type Mail { pub readonly letters: List<Letter> }
   claim every letter in @letters {
     if letter.stage is :delivered(village, _) { village == letter.to }
   }
+  // No village writes to itself.
+  claim every letter in @letters { letter.from != letter.to }
 
 pub fn Mail.new(letters: [Letter]) -> Mail {
+  proved require every letter in letters { letter.from != letter.to }
   claim every letter in result.letters { letter.stage == :waiting }
 
   Mail { letters: letters.map(letter => Letter { ..letter, stage: :waiting }) }
