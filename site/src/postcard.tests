@@ -125,3 +125,25 @@ test "an empty bag hurries the sunset, sets a new best, and leads on to the next
   wait(1s)
   expect clock(tab) != "7:00" and tab.texts(css(".delivered")) == ["0 of 18"]
 }
+
+test "a best is kept for its own day, after a reload, and beside the other days’" {
+  set_time_limit(5m)
+  var session = Session(1)
+  session.shrink()
+  session.tab.store(:local, "scores", `{"best_by_day":[[2,{"delivered":9,"last_delivery":900}]]}`)
+  session.play_until(:patient, day => day.anchored_at() == :bellcombe)
+  wait(3m)
+  tab = session.tab
+  expect tab.texts(css(".best")) == ["Your best on this day: 1 letter by 7:47"]
+
+  tab.reload()
+  for best in ["1 letter by 7:47", "9 letters by 8:30"] {
+    tab.key_up("space")
+    tab.key_down("space")
+    wait(181s)
+    expect tab.texts(css(".stamp")) == ["0 of 18 delivered"]
+    expect tab.is_visible("You stayed at anchor all day.")
+    expect tab.texts(css(".best")) == ["Your best on this day: {best}"]
+    tab.click("Fly the next day")
+  }
+}

@@ -1,7 +1,7 @@
 // Days are numbered, and a number stands for the same hills, weather and letters for everyone.
 import json { Json }
 import time
-import ./mail { Mail }
+import ./mail { Letter, Mail }
 import ./sun { Tick }
 
 const last_number = 999_999
@@ -21,7 +21,17 @@ pub fn parse(text: Str?) -> DayNumber? { DayNumber.of(try (try text).to_int()) }
 pub data Score { delivered: Int, last_delivery: Tick }
 pub Score is Json
 
+spec fn is_last_delivery(last: Tick, letters: [Letter]) -> Bool {
+  (every letter in letters {
+    if letter.stage is :delivered(_, tick) { tick <= last }
+  }) and (last == 0 or any letter in letters { letter.stage == :delivered(letter.to, last) })
+}
+
 pub fn Score.new(post: Mail) -> Score {
+  // It counts the delivered letters, and has the time of the latest, or 0 if there are none.
+  claim result.delivered == post.letters.count(letter => letter.stage is :delivered(_, _))
+  claim is_last_delivery(result.last_delivery, post.letters)
+
   var last_delivery: Tick = 0
   for letter in post.letters {
     if letter.stage is :delivered(_, tick) { last_delivery = max(last_delivery, tick) }
@@ -32,6 +42,9 @@ pub fn Score.new(post: Mail) -> Score {
 
 // More letters win, and then an earlier finish.
 pub fn Score.beats(self, other: Score) -> Bool {
+  claim if @delivered != other.delivered { result == (@delivered > other.delivered) }
+  claim if @delivered == other.delivered { result == (@last_delivery < other.last_delivery) }
+
   (@delivered, other.last_delivery) > (other.delivered, @last_delivery)
 }
 
