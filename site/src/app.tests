@@ -1,4 +1,4 @@
-import test_tabs { BrowserTab, css, wait }
+import test_tabs { BrowserTab, becomes_true, css, open_blank_tab, wait }
 import ./playing { clock, open_game }
 
 with test_tabs
@@ -30,6 +30,23 @@ test "the anchor trails until the last key or finger is lifted" {
   expect is_holding(tab)
   tab.finger_up(finger: 2)
   expect not is_holding(tab)
+}
+
+test "Enter holds the anchor's button for as long as it's down" {
+  tab = open_game()
+  tab.focus(css(".anchor"))
+  tab.key_down("enter")
+  expect is_holding(tab) and not tab.is_visible("Mail by Sunshine")
+  tab.key_up("enter")
+  expect not is_holding(tab)
+}
+
+test "a stalled frame moves the day on by only a quarter of a second" {
+  tab = open_game()
+  tab.set_frame_rate(1)
+  tab.key_down("space")
+  wait(5s)
+  expect clock(tab) == "7:05"
 }
 
 test "a press that starts on the welcome card ends wherever it's let go" {
@@ -91,6 +108,20 @@ test "a link chooses the day, and without a good one it's today" {
   (query, title) =
     each(("?day=123", "Day 123"), ("", "Day 60"), ("?day=0", "Day 60"), ("?day=x", "Day 60"))
   expect open_game(address: "/{query}").is_visible(title)
+}
+
+test "today is the date where the player is" {
+  // At 9:00 in Greenwich, it's still the evening before in Honolulu.
+  tab = open_blank_tab()
+  tab.set_time_zone("Pacific/Honolulu")
+  tab.visit("/")
+  expect tab.is_visible("Day 59")
+}
+
+test "? opens the help" {
+  tab = open_game()
+  tab.press("?")
+  expect tab.is_visible("Back to the balloon")
 }
 
 test "the day stands still while the help is open, and Space can close it" {

@@ -1,4 +1,4 @@
-import test_tabs { css, wait }
+import test_tabs { becomes_true, css, wait }
 import ./playing { Session }
 
 with test_tabs
@@ -44,4 +44,14 @@ test "the gauge shows the warmth, what it takes to float, and whether the sun is
     filled = tab.bounding_box(css(".unfilled")).x - scale.x
     expect (100.0 * filled / scale.width).round() == F64(craft.warmth / 1000)
   }
+}
+
+test "“Hold now!” stands out, and a player who obeys it gets the letter delivered" {
+  tab = Session(1).tab
+  expect tab.count(css(".advice.urgent")) == 0
+  tab.key_up("space")
+  expect becomes_true(30s, () => tab.texts(css(".advice.urgent")) == ["Over Bellcombe. Hold now!"])
+  tab.key_down("space")
+  wait(1s)
+  expect tab.texts(css(".delivered")) == ["1 of 18"] and tab.count(css(".advice.urgent")) == 0
 }

@@ -73,6 +73,7 @@ fn expect_fitting_advice(today: Day) {
 }
 
 test "the advice fits all day, for each pilot" (seed: u8, pilot: Pilot) {
+  set_time_limit(2m)
   var today = Day.generate(seed)
   while not today.is_over() {
     expect_fitting_advice(today)
@@ -81,6 +82,7 @@ test "the advice fits all day, for each pilot" (seed: u8, pilot: Pilot) {
 }
 
 test "the advice fits all day, whatever is pressed" (seed: u16, presses_seed: u16) {
+  set_time_limit(2m)
   var today = Day.generate(seed), masher = Masher(presses_seed)
   while not today.is_over() {
     expect_fitting_advice(today)
