@@ -1,5 +1,5 @@
 import ./land { Point, hilltop_reach, lap_length, meter }
-import ./logbook { Arrival, Hop }
+import ./logbook { Arrival, Hop, Sample }
 import ./mail { Letter }
 import ./pilots { Masher, Pilot }
 import ./samples { plain }
@@ -35,12 +35,18 @@ data Watched {
   left_at: Int,
   coldest: Int,
   warmest: Int,
+  track: List<Sample>,
   falls: List<Point> = [],
   arrival: Arrival? = none,
 }
 
+fn sample_of(day: Day) -> Sample {
+  Sample { at: day.balloon.basket, warmth: day.balloon.warmth }
+}
+
 fn Watched.new(from: Village, day: Day) -> Watched {
-  Watched { from, left_at: day.tick, coldest: day.balloon.warmth, warmest: day.balloon.warmth }
+  warmth = day.balloon.warmth
+  Watched { from, left_at: day.tick, coldest: warmth, warmest: warmth, track: [sample_of(day)] }
 }
 
 // Plays a day while keeping a log by README.md's rules, and compares that with the logbook.
@@ -53,6 +59,7 @@ fn expect_true_logbook(seed: Int, holds: fn(Day) -> Bool) {
     if day.balloon.collapsed_for > 0 and not was_collapsed { trip.falls.push(day.balloon.basket) }
     trip.coldest = min(trip.coldest, day.balloon.warmth)
     trip.warmest = max(trip.warmest, day.balloon.warmth)
+    if day.tick % 4 == 0 { trip.track.push(sample_of(day)) }
     here = day.anchored_at() else continue
     hilltop = day.world.land.summit_on_lap(here, day.balloon.basket.x)
     if hilltop != hilltop_left {
@@ -68,8 +75,8 @@ fn expect_true_logbook(seed: Int, holds: fn(Day) -> Bool) {
   if trip.left_at < sunset { seen.push(trip) }
   hops = day.logbook.hops()
   expect seen == hops.map(hop => {
-    Hop { from, left_at, coldest, warmest, collapses, arrival, .. } = hop
-    Watched { from, left_at, coldest, warmest, falls: collapses, arrival }
+    Hop { from, left_at, coldest, warmest, track, collapses, arrival } = hop
+    Watched { from, left_at, coldest, warmest, track, falls: collapses, arrival }
   })
 
   expect hops.sum(hop => hop.arrival?.delivered else 0) == day.mail.delivered_count()
