@@ -21,6 +21,23 @@ test "sunshine warms and lifts the balloon, and shade cools and sinks it" {
   expect 150 * meter < shaded.basket.x < sunny.basket.x
 }
 
+test "from half warm, a second of sun brings the balloon to 59%, and one of shade to 43%" {
+  start = Balloon { basket: at(0, 300), warmth: full_warmth / 2 }
+  expect percent(after(1, start, plain(), false).warmth) == 59
+  expect percent(after(1, start, overcast(), false).warmth) == 43
+}
+
+// At 7:00, the line climbs 100 m in 105 m. So from 895 m along and 200 m up, it grazes this peak.
+test "the line to the sun starts 62 m above the basket" {
+  var world = plain()
+  world.land.heights[100] = 300 * meter
+  shortfall = each(0, 1)
+  var balloon = Balloon { basket: at(895, 200 - 62), warmth: 50_000 }
+  balloon.basket.y -= shortfall
+  balloon.step(world, 0, false)
+  expect (balloon.warmth > 50_000) == (shortfall == 0)
+}
+
 test "even the warmest balloon stays below the clouds" {
   balloon = after(60, floating_at(300), plain(), false)
   expect 500 * meter < balloon.basket.y and balloon.envelope().y < Layer.low.base - 40 * meter
