@@ -21,10 +21,10 @@ test "sunshine warms and lifts the balloon, and shade cools and sinks it" {
   expect 150 * meter < shaded.basket.x < sunny.basket.x
 }
 
-test "from half warm, a second of sun brings the balloon to 59%, and one of shade to 43%" {
+test "from half warm, three seconds of sun bring the balloon to 73%, and three of shade to 33%" {
   start = Balloon { basket: at(0, 300), warmth: full_warmth / 2 }
-  expect percent(after(1, start, plain(), false).warmth) == 59
-  expect percent(after(1, start, overcast(), false).warmth) == 43
+  expect percent(after(3, start, plain(), false).warmth) == 73
+  expect percent(after(3, start, overcast(), false).warmth) == 33
 }
 
 // At 7:00, the line climbs 100 m in 105 m. So from 895 m along and 200 m up, it grazes this peak.
