@@ -20,6 +20,9 @@ It's written in Stet, whose pages are experimental. It has only been tried in Ch
   ring, so one that you miss comes round again.
 - **Come down hard with no anchor,** and the balloon loses its warmth and lies there for five seconds.
 
+The rope takes half a second to pay out. The advice allows for that, and says "Hold now!" only while a
+hold would still catch the hilltop below.
+
 P pauses, and so does leaving the window. Hold to carry on. M turns the sound off, and ? opens the help.
 If you deliver everything early, the rest of the day hurries by to sunset.
 
@@ -45,35 +48,53 @@ these are **proved** of every step, whatever the hills, the weather and the pres
 
 - **The balloon warms only when its line to the sun is clear,** and gains height only then too. The
   line runs from the middle of the envelope. It's clear if it enters no cloud, and isn't below the
-  ground at any of the posts, 10 m apart, between which the ground runs straight.
+  ground at any of the posts, 10 m apart, between which the ground runs straight. A clear line always
+  warms a balloon that hasn't collapsed, up to 99.8%, and shade always cools one, down to 0.3%.
 - **The anchor holds only where its rope reaches the ground.** While it holds, it's on the ground, and
-  no further from the basket than the rope that's out, which is at most 125 m. It always catches when
-  it's trailed and the rope reaches, never slips while it's held, and comes free when it's let go.
-- **Each letter is delivered once, and only at its own hilltop.** It has to be in the bag, with the
-  anchor holding on that hilltop, and never changes afterward. No letter is lost, added or
-  readdressed, and none stays in the bag while the balloon is anchored at its village.
+  no further from the basket than the rope that's out. A held rope pays out by 6 m a tick, at 40 ticks
+  a second, until all 125 m are out. The anchor catches straight below as soon as the rope reaches,
+  never slips while it's held, and comes free and is hauled in when it's let go.
+- **Each letter is delivered once, and only at its own hilltop.** It goes from waiting to the bag to
+  delivered, and never back. It's collected exactly when the anchor holds on its sender's hilltop, and
+  then delivered exactly when it holds on the one it's addressed to, and marked with that time. A
+  hilltop reaches 80 m each way from its summit, on every lap, and no two touch. No letter is lost or
+  added, and its sender, address and contents never change.
+- **A cold landing takes a hard fall with no anchor,** and every such fall is one. The balloon then
+  lies where it fell, with no warmth, for exactly five seconds. Hard means 8.8 m a second or more at
+  touchdown. That figure is proved of `Balloon.fly`, which makes the move. Of a whole step, it's proved
+  that the speed a tick earlier was at least 7.2, and that 10 is always enough.
 - **Every cold landing is in exactly one hop,** at the place where it happened, whatever is pressed
   afterward. The hops list none that didn't happen.
-- **The hops' deliveries add up to the number on the stamp,** since each step adds as many to one as to
-  the other. That's given that no village writes to itself.
+- **The hops' deliveries add up to the number of letters delivered,** which is what the stamp is given.
 - The basket never passes into a hill, and nothing changes after sunset.
 
-The proofs take the ground's height, the sun's slant, and which hilltop is under the anchor from the
-same functions as the game. They say nothing of a call that panics.
+It's also proved that a day starts at anchor in Applegarth, with no hops and just that village's letters
+in the bag, and that no village writes to itself. A score has the number of letters delivered and the
+time of the last, and scores rank by the first and then by the second.
+
+The proofs stop at the rules, so none covers what's drawn or saved, or how a press reaches `Day.step`.
+They take the sun's slant, the clouds' heights and speeds, and where the envelope is from the same
+definitions as the game. They say nothing of a call that panics. Wherever the compiler can't prove that
+a number fits its type, that the ground has all its posts, or that a cloud's top is at least 2 m wide,
+that's **checked at run time**.
 
 These are **only tested**:
 
-- Those shared functions, and that a clear line does warm and lift the balloon. Sun and shade are
-  compared with a slow walk up the line.
-- That the forecast comes true, and the advice fits.
-- That a day starts with no hops and no deliveries, and that no village writes to itself.
-- Where each hop starts and ends, its warmth, and which hop has each fall and delivery. The logbook is
-  compared with a watcher's, for three test pilots and for random presses.
+- Those shared definitions, how fast the balloon warms and cools, and that warmth lifts it. Sun and
+  shade are compared with a slow walk up the line.
+- That a whole step has the exact threshold for a hard landing, and that a hold on the last tick saves
+  any fall.
+- That the forecast is just what letting go brings, and that each line of advice matches a plain model.
+  Both are tried with three test pilots and with random presses. Obeying "Hold now!" at once catches
+  the hilltop. Nothing promises how early "Sinking fast!" comes, since it only looks straight down.
+- That a day has 18 different letters.
+- Where each hop starts and ends, its track and its warmth, and which hop has each fall and delivery.
+  The logbook is compared with a watcher's, for the test pilots and for random presses.
 - That waiting for the shadows pays. Over 20 days, a patient test pilot beats a hasty one, and delivers
   everything on at least half. Nothing promises that every day allows all 18.
-- The page: holding, pausing, best scores, the instruments, the postcard and small screens. Whole days
-  are played in Chromium, and pixels of the shadows, the forecast, the map and its crosses are read
-  back.
+- The page: holding, pausing, keeping each day's best, the instruments, the postcard and small screens.
+  Whole days are played in Chromium, and pixels of the shadows, the forecast, the map and its crosses
+  are read back.
 
 No test listens to the sound. A cloud's puffs only roughly fill the outline that casts its shadow, so
 go by the shadow.
