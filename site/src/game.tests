@@ -1,4 +1,5 @@
-import test_tabs { css, wait }
+import json
+import test_tabs { BrowserTab, css, wait }
 import ./playing { Session }
 import ./rules/sun { clock_time }
 
@@ -18,4 +19,35 @@ test "a perfect round is the day’s best, though the player leaves before the s
   wait(181s)
   finish = clock_time(Score(session.day.mail).last_delivery)
   expect tab.texts(css(".best")) == ["Your best on this day: 18 letters by {finish}"]
+}
+
+fn saved_best(tab: BrowserTab) -> Score? {
+  json.decode<Scores>(try tab.stored(:local, "scores")).best_by_day.get(1)
+}
+
+// A player can leave at any moment, and in ways that the page never hears of. So this looks at
+// what's saved once a second. The patient pilot has 1 letter at tick 475, and 3 at about 1,000.
+test "all through a day, what’s saved is the better of the old best and the score so far" {
+  set_time_limit(5m)
+  old_best = each(
+    none,
+    some(Score { delivered: 1, last_delivery: 100 }),
+    some(Score { delivered: 3, last_delivery: 7000 }),
+  )
+  var session = Session(1)
+  session.shrink()
+  if old_best is some(score) {
+    session.tab.store(:local, "scores", json.encode(Scores {
+      best_by_day: Map.of([1], n => (n, score)),
+    }))
+  }
+
+  for second in 1..=36 {
+    session.play_until(:patient, day => day.tick >= second * ticks_per_second)
+    so_far = Score(session.day.mail)
+    is_better = so_far.beats(old_best else Score { delivered: 0, last_delivery: 0 })
+    expect saved_best(session.tab) == if is_better { some(so_far) } else { old_best }
+  }
+
+  expect session.day.mail.delivered_count() == 4
 }
