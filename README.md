@@ -27,7 +27,8 @@ P pauses, and so does leaving the window. Hold to carry on. M turns the sound of
 If you deliver everything early, the rest of the day hurries by to sunset.
 
 Each date has its own hills, weather and letters, and a link such as `?day=8` chooses one. Your best
-for each day is kept in the browser: the most letters, and then the earliest last delivery.
+for each day is kept in the browser: the most letters, and then the earliest last delivery. It's saved
+at each hilltop, so it counts even if you leave before sunset. The flight itself isn't saved.
 
 ## What counts as a hop
 

@@ -36,8 +36,10 @@ pub var lag = 0.0
 
 pub live is_holding = not @holders.is_empty()
 
-live scores = storage.slot("scores", Scores {})
+// The notice of a failed save would cover the anchor's button, so the postcard says it instead.
+live scores = storage.slot("scores", Scores {}, shows_notice: false)
 pub live best = @scores.value.best_by_day.get(@number)
+pub live is_best_unsaved = @scores.has_failed
 
 fn today() -> DayNumber {
   calendar.number_of(time.date(Clock.now() + 1m * Window.utc_offset_minutes()))
@@ -71,8 +73,8 @@ pub fn start_next_day() {
   start_again()
 }
 
-fn finish() {
-  @phase = :over
+// A player may not stay for the sunset, so this is also done at each hilltop.
+fn keep_best() {
   (played, score) = (@number, Score(@day.mail))
   @scores.change(it => {
     edit saved = it.best_by_day.get_or_insert(played, score)
@@ -88,7 +90,10 @@ fn advance() {
 
   if @day.balloon.grip is not none and not was_anchored { sound.play_catch() }
   if @day.balloon.collapsed_for > 0 and not was_collapsed { sound.play_collapse() }
-  if @day.logbook.finished.get(hops_before)?.arrival is some(arrival) { announce(arrival) }
+  if @day.logbook.finished.get(hops_before)?.arrival is some(arrival) {
+    keep_best()
+    announce(arrival)
+  }
 }
 
 fn announce(arrival: Arrival) {
@@ -115,7 +120,8 @@ task play {
     }
   }
 
-  finish()
+  @phase = :over
+  keep_best()
 }
 
 // A key that's let go in another window is never reported.

@@ -51,3 +51,20 @@ test "all through a day, what’s saved is the better of the old best and the sc
 
   expect session.day.mail.delivered_count() == 4
 }
+
+test "a failed save leaves the game clear, and is mentioned at sunset unless a later one works" {
+  set_time_limit(5m)
+  stays_full = each(true, false)
+  var session = Session(1)
+  session.shrink()
+  tab = copy session.tab
+  tab.set_storage_full(true)
+  session.play_until(:patient, day => day.anchored_at() == :bellcombe)
+  expect saved_best(tab) is none and not tab.screen().contains("save")
+
+  tab.set_storage_full(stays_full)
+  wait(3m)
+  expect tab.is_visible("Your best on this day: 1 letter by 7:47")
+  expect tab.is_visible("This browser wouldn’t save it.") == stays_full
+  expect (saved_best(tab) is none) == stays_full
+}

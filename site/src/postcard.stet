@@ -71,6 +71,7 @@ view Choices() {
     if game.best is some(best) {
       <p class="best end">"Your best on this day: {describe(best)}"</p>
     }
+    if game.is_best_unsaved { <p class="best">"This browser wouldn’t save it."</p> }
   </div>
 }
 
