@@ -103,6 +103,33 @@ test "“Hold now!” isn't said when the hilltop would be gone before the rope 
   }
 }
 
+fn hasty_day(number: Int, tick: Int) -> Day {
+  var today = Day.generate(number)
+  while today.tick < tick { today.step(Pilot.hasty.holds(today)) }
+  today
+}
+
+test "a fall has its warning, though it only gathers speed at the last moment" {
+  var today = hasty_day(154, 4600)
+  expect for_day(today).is_urgent
+  for _ in 0..27 { today.step(false) }
+  expect today.balloon.collapsed_for > 0
+}
+
+test "a balloon that’s about to make its hilltop isn’t told to anchor short of it" {
+  (number, tick) = each((2, 361), (2, 3990))
+  var today = hasty_day(number, tick)
+  expect not for_day(today).is_urgent
+
+  next = heading(today)
+  while today.balloon.grip is none {
+    today.step(Pilot.hasty.holds(today))
+    expect today.balloon.collapsed_for == 0
+  }
+
+  expect today.anchored_at() == next
+}
+
 fn day_in(world: World) -> Day {
   Day(world, Mail([Letter { contents: "A key", from: :applegarth, to: :evenstar }]))
 }
