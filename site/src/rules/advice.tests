@@ -103,6 +103,47 @@ test "“Hold now!” isn't said when the hilltop would be gone before the rope 
   }
 }
 
+data Said { advice: Advice, hilltop: (Village, Point), x: Int }
+
+// Judges the advice by what happened next, to a player who drifted on for two seconds or fell.
+test "each fall has two seconds’ notice, and no warning is needless" (
+  seed: u16,
+  presses_seed: u16,
+) {
+  set_time_limit(2m)
+  var today = Day.generate(seed), masher = Masher(presses_seed), heard = Deque<Said>()
+  while not today.is_over() and not today.mail.is_all_delivered() {
+    is_holding = masher.holds()
+    if is_holding or today.balloon.grip is not none or today.balloon.collapsed_for > 0 {
+      heard = Deque()
+      today.step(is_holding)
+      continue
+    }
+
+    heard.push_back(Said {
+      advice: for_day(today),
+      hilltop: hilltop_ahead(today),
+      x: today.balloon.basket.x,
+    })
+
+    today.step(false)
+    if today.balloon.collapsed_for > 0 {
+      while heard.pop_front() is some(said) {
+        // A player who's going to reach the next hilltop is better off waiting for its flags.
+        (village, summit) = said.hilltop
+        if said.x < summit.x - 80 * meter <= today.balloon.basket.x {
+          expect said.advice.text.contains(village.title) and said.advice.text.ends_with("hold.")
+          expect not said.advice.is_urgent
+        } else {
+          expect said.advice.is_urgent
+        }
+      }
+    } else if heard.size == 2 * ticks_per_second and heard.pop_front() is some(said) {
+      expect not said.advice.is_urgent or said.advice.text.ends_with("Hold now!")
+    }
+  }
+}
+
 fn hasty_day(number: Int, tick: Int) -> Day {
   var today = Day.generate(number)
   while today.tick < tick { today.step(Pilot.hasty.holds(today)) }
