@@ -21,7 +21,8 @@ It's written in Stet, whose pages are experimental. It has only been tried in Ch
 - **Come down hard with no anchor,** and the balloon loses its warmth and lies there for five seconds.
 
 The rope takes half a second to pay out. The advice allows for that, and says "Hold now!" only while a
-hold would still catch the hilltop below.
+hold would still catch the hilltop below. It warns you when drifting on would bring a cold landing
+within two seconds. If that would be on the next hilltop, it says to get ready, so wait for the flag.
 
 P pauses, and so does leaving the window. Hold to carry on. M turns the sound off, and ? opens the help.
 If you deliver everything early, the rest of the day hurries by to sunset.
@@ -87,7 +88,8 @@ These are **only tested**:
   any fall.
 - That the forecast is just what letting go brings, and that each line of advice matches a plain model.
   Both are tried with three test pilots and with random presses. Obeying "Hold now!" at once catches
-  the hilltop. Nothing promises how early "Sinking fast!" comes, since it only looks straight down.
+  the hilltop. A drifting player gets two seconds' notice of each fall, unless they let go later than
+  that, and no warning of one that wasn't coming.
 - That a day has 18 different letters.
 - Where each hop starts and ends, its track and its warmth, and which hop has each fall and delivery.
   The logbook is compared with a watcher's, for the test pilots and for random presses.

@@ -1,10 +1,13 @@
 // One line that tells the player what's happening, and what the button can do about it.
-import ./balloon { hard_landing, rope_length, warmth_to_float }
+import ./balloon { rope_length, warmth_to_float }
 import ./day { Day }
-import ./land { hilltop_reach, meter }
+import ./forecast
+import ./land { Point, hilltop_reach, meter }
 import ./logbook { shortest_hop }
-import ./sun { sunset, ticks_per_second }
+import ./sun { sunset }
 import ./village { Village }
+
+const seconds_of_warning = 2
 
 pub data Advice { text: Text, is_urgent: Bool = false }
 
@@ -34,16 +37,21 @@ fn at_anchor(today: Day) -> Advice {
 }
 
 fn adrift(today: Day) -> Advice {
-  (ground, basket, climb) = (today.world.land, today.balloon.basket, today.balloon.climb)
+  (ground, basket) = (today.world.land, today.balloon.basket)
   next = heading(today)
   clearance = basket.y - ground.height_at(basket.x)
   to_go = ground.distance_past(next, basket.x) - 2 * hilltop_reach
   if to_go <= 0 and clearance <= rope_length and would_catch(today, next) {
     Advice { text: "Over {next.title}. Hold now!", is_urgent: true }
+  } else if coming_fall(today) is some(place) {
+    // A hold saves a fall however late it comes, and one before the flags would lose the hilltop.
+    if to_go > 0 and ground.is_on_hilltop(next, place.x) {
+      Advice { text: "Coming down on {next.title}. Get ready to hold." }
+    } else {
+      Advice { text: "Coming down cold! Hold to catch the ground.", is_urgent: true }
+    }
   } else if to_go < 300 * meter and basket.y > ground.summit(next).y + rope_length {
     Advice { text: "Too high for the rope at {next.title}. Hold to sink." }
-  } else if climb <= -hard_landing and clearance < -climb * 2 * ticks_per_second {
-    Advice { text: "Sinking fast! Hold to catch the ground.", is_urgent: true }
   } else if clearance == 0 {
     Advice { text: "On the ground, until the sun lifts you." }
   } else if to_go <= 0 {
@@ -51,6 +59,12 @@ fn adrift(today: Day) -> Advice {
   } else {
     Advice { text: "Drifting toward {next.title}." }
   }
+}
+
+// Where the balloon is about to come down cold, if the anchor stays up.
+fn coming_fall(today: Day) -> Point? {
+  last = try forecast.marks(today, seconds: seconds_of_warning).last()
+  if last.outlook == :collapse { last.at } else { none }
 }
 
 // Whether a hold from now on would catch the hilltop below. The rope takes half a second to pay

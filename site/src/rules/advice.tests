@@ -3,6 +3,7 @@ import ./land { Land, Point }
 import ./mail { Letter, Mail }
 import ./pilots { Masher, Pilot }
 import ./samples { overcast, plain }
+import ./sun { ticks_per_second }
 import ./world { World }
 
 // The balloon of a player who holds from now on, once it has caught or fallen, or at sunset.
@@ -11,6 +12,16 @@ fn after_holding(today: Day) -> Balloon {
   for tick in today.tick..sunset {
     if craft.grip is not none or craft.collapsed_for > 0 { break }
     craft.step(today.world, tick, true)
+  }
+
+  craft
+}
+
+// The same for one who lets go, after two seconds or a fall.
+fn after_drifting(today: Day) -> Balloon {
+  var craft = copy today.balloon
+  for tick in today.tick..min(today.tick + 80, sunset) {
+    if craft.collapsed_for == 0 { craft.step(today.world, tick, false) }
   }
 
   craft
@@ -49,12 +60,14 @@ fn fitting_line(today: Day) -> Text {
     if (grip.x - summit.x).abs() <= 80 * meter { return "Over {next.title}. Hold now!" }
   }
 
-  floor = ground.height_at(craft.basket.x)
-  if to_near_flag < 300 * meter and not is_in_reach {
+  drifted = after_drifting(today)
+  if drifted.collapsed_for > 0 and 0 < to_near_flag <= drifted.basket.x - craft.basket.x {
+    "Coming down on {next.title}. Get ready to hold."
+  } else if drifted.collapsed_for > 0 {
+    "Coming down cold! Hold to catch the ground."
+  } else if to_near_flag < 300 * meter and not is_in_reach {
     "Too high for the rope at {next.title}. Hold to sink."
-  } else if craft.climb <= -22 and craft.basket.y + craft.climb * 2 * ticks_per_second < floor {
-    "Sinking fast! Hold to catch the ground."
-  } else if craft.basket.y == floor {
+  } else if craft.basket.y == ground.height_at(craft.basket.x) {
     "On the ground, until the sun lifts you."
   } else {
     "Drifting {if to_near_flag <= 0 { "past" } else { "toward" }} {next.title}."
@@ -200,7 +213,7 @@ test "a cold crossing gets its warning in time to catch the ground" {
   world.land = Land(world.land.heights, summits)
   expect lines_heard(world, 20, false) == [
     "Drifting toward Bellcombe.",
-    "Sinking fast! Hold to catch the ground.",
+    "Coming down cold! Hold to catch the ground.",
     "You came down cold. Shaking out the balloon…",
     "On the ground, until the sun lifts you.",
   ]

@@ -20,7 +20,7 @@ const mooring = Point { x: 16 * meter, y: 34 * meter }
 const rope_speed = 600
 const winch_speed = 90
 const anchor_drag = 38
-pub const hard_landing = 22
+const hard_landing = 22
 
 // After a hard landing, it takes this long to shake out the envelope.
 pub const collapse_ticks = 5 * ticks_per_second
