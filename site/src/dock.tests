@@ -1,5 +1,5 @@
-import test_tabs { becomes_true, css, wait }
-import ./playing { Session }
+import test_tabs { becomes_true, css, role, wait }
+import ./playing { Session, open_game }
 
 with test_tabs
 
@@ -54,4 +54,12 @@ test "“Hold now!” stands out, and a player who obeys it gets the letter deli
   tab.key_down("space")
   wait(1s)
   expect tab.texts(css(".delivered")) == ["1 of 18"] and tab.count(css(".advice.urgent")) == 0
+}
+
+test "the keyboard can find out what a village’s pouch means" {
+  tab = open_game()
+  tab.focus(css(".anchor"))
+  for _ in 0..3 { tab.press("tab") }
+  wait(1s)
+  expect tab.texts(role(:tooltip)) == ["Castle Crag: 1 to deliver, 3 to collect"]
 }
