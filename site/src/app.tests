@@ -1,4 +1,4 @@
-import test_tabs { BrowserTab, becomes_true, css, open_blank_tab, wait }
+import test_tabs { BrowserTab, becomes_true, css, open_blank_tab, role, wait }
 import ./playing { clock, open_game }
 
 with test_tabs
@@ -133,6 +133,21 @@ test "the day stands still while the help is open, and Space can close it" {
   tab.press_in("Back to the balloon", "space")
   expect not tab.is_visible("Back to the balloon") and tab.is_visible("Paused")
   expect clock(tab) == "7:00"
+}
+
+test "Tab brings up every tooltip on the page, whether or not the day is under way" {
+  tab = open_game()
+  keys = each("", "space", "space p")
+  for key in keys.words() { tab.press(key) }
+
+  var tips = Set<Text>()
+  for _ in 0..15 {
+    tab.press("tab")
+    wait(500ms)
+    for tip in tab.texts(role(:tooltip)) { tips.add(tip) }
+  }
+
+  expect tips.size == tab.count(css("[data-tip]")) > 0
 }
 
 test "the controls fit a phone either way up, and a tablet" {
