@@ -140,6 +140,8 @@ test "Tab brings up every tooltip on the page, whether or not the day is under w
   keys = each("", "space", "space p")
   for key in keys.words() { tab.press(key) }
 
+  // Tabbing out of the page pauses the day, and that takes the Pause button away.
+  count = tab.count(css("[data-tip]"))
   var tips = Set<Text>()
   for _ in 0..15 {
     tab.press("tab")
@@ -147,7 +149,7 @@ test "Tab brings up every tooltip on the page, whether or not the day is under w
     for tip in tab.texts(role(:tooltip)) { tips.add(tip) }
   }
 
-  expect tips.size == tab.count(css("[data-tip]")) > 0
+  expect tips.size == count > 0
 }
 
 test "the controls fit a phone either way up, and a tablet" {

@@ -69,6 +69,7 @@ view Pouch(village: Village, is_next: Bool) {
   live waiting = game.day.mail.waiting_at(village)
 
   <li
+    tabindex="0"
     class.filled={@carried > 0}
     class.waiting={@waiting > 0}
     class.next={is_next}
