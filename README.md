@@ -52,6 +52,7 @@ these are **proved** of every step, whatever the hills, the weather and the pres
   line runs from the middle of the envelope. It's clear if it enters no cloud, and isn't below the
   ground at any of the posts, 10 m apart, between which the ground runs straight. A clear line always
   warms a balloon that hasn't collapsed, up to 99.8%, and shade always cools one, down to 0.3%.
+  The balloon stays below all three layers, so a cloud on its line is really between it and the sun.
 - **The anchor holds only where its rope reaches the ground.** While it holds, it's on the ground, and
   no further from the basket than the rope that's out. A held rope pays out by 6 m a tick, at 40 ticks
   a second, until all 125 m are out. The anchor catches straight below as soon as the rope reaches,
@@ -70,9 +71,9 @@ these are **proved** of every step, whatever the hills, the weather and the pres
 - **The hops' deliveries add up to the number of letters delivered,** which is what the stamp is given.
 - The basket never passes into a hill, and nothing changes after sunset.
 
-It's also proved that a day starts at anchor in Applegarth, with no hops and just that village's letters
-in the bag, and that no village writes to itself. A score has the number of letters delivered and the
-time of the last, and scores rank by the first and then by the second.
+It's also proved that a day starts at anchor in Applegarth, with no hops, every letter that it was given,
+and just that village's in the bag, and that no village writes to itself. A score has the number of
+letters delivered and the time of the last, and scores rank by the first and then by the second.
 
 The proofs stop at the rules, so none covers what's drawn or saved, or how a press reaches `Day.step`.
 They take the sun's slant, the clouds' heights and speeds, and where the envelope is from the same

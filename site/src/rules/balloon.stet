@@ -69,6 +69,11 @@ pub spec fn is_above_ground(balloon: Balloon, ground: Land) -> Bool {
   balloon.basket.y >= ground.height_at(balloon.basket.x)
 }
 
+// The basket is at most 520 m up, and is climbing slowly enough to stay so.
+pub spec fn is_under_ceiling(balloon: Balloon) -> Bool {
+  balloon.basket.y + 150 * max(balloon.climb, 0) <= 520 * meter
+}
+
 pub spec fn has_landed(was: Balloon, balloon: Balloon, ground: Land) -> Bool {
   balloon.basket.y < was.basket.y and balloon.basket.y == ground.height_at(balloon.basket.x)
 }
@@ -78,6 +83,10 @@ pub fn Balloon.step(edit self, world: World, tick: Tick, is_holding: Bool) {
   claim if @basket.y > old @basket.y { sees_sun(old self, world, tick) }
   claim if is_fairly_anchored(old self, world.land) { is_fairly_anchored(self, world.land) }
   claim if is_above_ground(old self, world.land) { is_above_ground(self, world.land) }
+  claim if is_above_ground(old self, world.land) and is_under_ceiling(old self) {
+    is_under_ceiling(self)
+  }
+
   claim if not is_holding { @grip is none }
   claim if is_holding and old @grip is not none { @grip == old @grip }
   claim if is_holding and 0 <= old (@basket.y - world.land.height_at(@basket.x)) <= @rope {

@@ -1,8 +1,10 @@
 // One day's round. A Day can only change by `step`, so its claims hold whatever the page does.
 import random
 import ./balloon {
-  Balloon, collapse_ticks, has_landed, is_above_ground, is_fairly_anchored, sees_sun,
+  Balloon, collapse_ticks, has_landed, is_above_ground, is_fairly_anchored, is_under_ceiling,
+  sees_sun,
 }
+import ./clouds { Layer }
 import ./land { is_between_flags, meter }
 import ./logbook { Logbook, cold_landings, deliveries }
 import ./mail { Letter, Mail }
@@ -21,6 +23,9 @@ pub type Day {
   claim is_fairly_anchored(@balloon, @world.land)
   // The basket never passes into a hill.
   claim is_above_ground(@balloon, @world.land)
+  // The balloon stays below every cloud, so one that's on its line is between it and the sun.
+  claim is_under_ceiling(@balloon)
+  claim every layer: Layer { @balloon.envelope().y < layer.base }
   // A collapsed balloon lies cold on the ground, so it can't fall again until it's been shaken out.
   claim if @balloon.collapsed_for > 0 {
     @balloon.collapsed_for <= collapse_ticks
@@ -41,6 +46,12 @@ pub fn Day.new(take world: World, take mail: Mail) -> Day {
   claim result.tick == 0 and is_anchored_on(result, home) and result.logbook.hops().is_empty()
   claim every letter in result.mail.letters {
     letter.stage == if letter.from == home { :carried } else { :waiting }
+  }
+
+  // It has all the letters that it was given, as they were written.
+  claim result.mail.letters.size == old mail.letters.size
+  claim every i, was in old mail.letters {
+    result.mail.letters[i] == Letter { ..was, stage: result.mail.letters[i].stage }
   }
 
   balloon = Balloon.moored_at(world.land.summit(home))

@@ -18,6 +18,8 @@ pub type Mail { pub readonly letters: List<Letter> }
 pub fn Mail.new(letters: [Letter]) -> Mail {
   proved require every letter in letters { letter.from != letter.to }
   claim every letter in result.letters { letter.stage == :waiting }
+  claim result.letters.size == letters.size
+  claim every i, letter in letters { result.letters[i] == Letter { ..letter, stage: :waiting } }
 
   Mail { letters: letters.map(letter => Letter { ..letter, stage: :waiting }) }
 }
