@@ -2,6 +2,8 @@ import test_tabs { BrowserTab, TestColor, css, wait }
 import ../playing { Session }
 import ../rules/forecast
 import ../rules/land { Point, meter }
+import ../rules/sun { SunLine, slant_at }
+import ../rules/world { World }
 
 with test_tabs
 
@@ -60,4 +62,41 @@ test "the balloon, its forecast and a village's letters are painted where they b
   for index, color in colors_at(tab, day, marks.map(mark => mark.at)) {
     expect if marks[index].outlook == :sun { color.r > 230 and color.b < 90 } else { color.r < 90 }
   }
+}
+
+test "in the evening, a hill’s shadow is painted below the ray that grazes its crest" {
+  set_time_limit(5m)
+  Session { tab, day, .. } = paused_at(6600)
+  (ground, cloudless) = (day.world.land, World { ..day.world, clouds: [] })
+  var edges = 0
+  for offset in -500..1000 by 20 {
+    x = day.balloon.basket.x + offset * meter
+    var edge = Point { x, y: ground.height_at(x) }
+    while not cloudless.is_sunlit(edge, day.tick) { edge.y += meter }
+    near = [-8, -4, 4, 8].map(step => Point { x, y: edge.y + step * meter })
+
+    // Trees stand on the ground, and a cloud's shadow may have an edge here too.
+    if edge.y < ground.height_at(x) + 45 * meter { continue }
+    is_clouded = near.map(point => {
+      day.world.clouds.any(
+        cloud => cloud.blocks(SunLine { from: point, slant: slant_at(day.tick) }, day.tick)
+      )
+    })
+
+    if is_clouded.has(not is_clouded[0]) { continue }
+    colors = colors_at(tab, day, near[1..3])
+    expect colors[1].r - colors[0].r > 5
+    edges += 1
+  }
+
+  expect edges >= 3
+}
+
+test "a village’s flags are painted at the ends of the hilltop that the rules give it" {
+  Session { tab, day, .. } = paused_at(200)
+  summit = day.world.land.summit(:bellcombe)
+  side = each(-1, 1)
+  pole = Point { x: summit.x + side * 80 * meter, y: summit.y + 35 * meter }
+  colors = colors_at(tab, day, [-3, 0, 3].map(step => Point { ..pole, x: pole.x + step * meter }))
+  expect colors[1].g + 40 < min(colors[0].g, colors[2].g)
 }
