@@ -10,6 +10,19 @@ It's written in Stet, whose pages are experimental. It has only been tried in Ch
     stet prove          # proves the claims
     stet test           # runs the tests, which need Chromium and Node 22.15 or later
 
+## Open questions
+
+The spec doesn't settle these.
+
+- **Should a flight survive a reload?** Only the best score does. Saving the flight too would bring a
+  player back to the pause card, and would add the whole day to what's stored.
+- **Should an upright phone always show the next hilltop?** It shows 710 m downwind. From a hilltop's
+  near flag, the next one is further than that on a third of the crossings. Showing it would draw
+  everything a tenth smaller.
+- **Must every day allow all 18 letters?** Nothing makes it so. A one-off search found a way on each
+  day of 2027, though the patient test pilot manages only 199 of them. To promise it, the game would
+  have to search each day first, and skip any that fail.
+
 ## How to play
 
 - **Hold** Space, the mouse or a finger to trail the anchor. It catches if its rope reaches the
@@ -83,22 +96,22 @@ that's **checked at run time**.
 
 These are **only tested**:
 
-- Those shared definitions, how fast the balloon warms and cools, and that warmth lifts it. Sun and
-  shade are compared with a slow walk up the line.
+- Those shared definitions, how fast the balloon warms and cools, that warmth lifts it, and that the
+  wind carries it. Sun and shade are compared with a slow walk up the line.
 - That a whole step has the exact threshold for a hard landing, and that a hold on the last tick saves
   any fall.
 - That the forecast is just what letting go brings, and that each line of advice matches a plain model.
   Both are tried with three test pilots and with random presses. Obeying "Hold now!" at once catches
   the hilltop. A drifting player gets two seconds' notice of each fall, unless they let go later than
   that, and no warning of one that wasn't coming.
-- That a day has 18 different letters.
+- That a day is given 18 different letters.
 - Where each hop starts and ends, its track and its warmth, and which hop has each fall and delivery.
   The logbook is compared with a watcher's, for the test pilots and for random presses.
 - That waiting for the shadows pays. Over 20 days, a patient test pilot beats a hasty one, and delivers
-  everything on at least half. Nothing promises that every day allows all 18.
-- The page: holding, pausing, keeping each day's best, the instruments, the postcard and small screens.
-  Whole days are played in Chromium, and pixels of the shadows, the forecast, the map and its crosses
-  are read back.
+  everything on at least half.
+- The page: holding, pausing, keeping each day's best, the instruments, the postcard, small screens
+  and reaching each tooltip by Tab. Whole days are played in Chromium, and pixels of the shadows, the
+  flags, the forecast, the map and its crosses are read back.
 
 No test listens to the sound. A cloud's puffs only roughly fill the outline that casts its shadow, so
 go by the shadow.

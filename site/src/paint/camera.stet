@@ -1,7 +1,8 @@
 // The part of the world that's in view. All painting is in meters, with height h at y = -h.
 import ../rules/land { lap_length, meter }
 
-// However the window is shaped, it shows the highest clouds and the next hilltop.
+// However the window is shaped, it shows the highest clouds and 710 m downwind. That covers the
+// forecast, but not always the next hilltop.
 const least_height = 950.0
 const least_width = 860.0
 
