@@ -22,11 +22,19 @@ pub fn Session.new(number: Int) -> Session {
   Session { tab, day: Day.generate(number) }
 }
 
-// The pilot decides once a frame, which is every ten ticks.
 pub fn Session.play_until(edit self, pilot: Pilot, is_done: fn(Day) -> Bool) {
+  @play(day => pilot.holds(day), is_done)
+}
+
+pub fn Session.hold_until(edit self, tick: Int) { @play(_ => true, day => day.tick >= tick) }
+
+pub fn Session.drift_until(edit self, tick: Int) { @play(_ => false, day => day.tick >= tick) }
+
+// The player decides once a frame, which is every ten ticks.
+fn Session.play(edit self, holds: fn(Day) -> Bool, is_done: fn(Day) -> Bool) {
   var frames = 0
   while not is_done(@day) and not @day.is_over() {
-    if pilot.holds(@day) != @is_holding {
+    if holds(@day) != @is_holding {
       wait(250ms * replace(edit frames, 0))
       @is_holding = not @is_holding
       if @is_holding { @tab.key_down("space") } else { @tab.key_up("space") }

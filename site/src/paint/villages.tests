@@ -1,0 +1,144 @@
+import test_tabs { BrowserTab, TestColor, css, wait }
+import ../playing { Session }
+import ../rules/land { Point, lap_length, meter }
+import ./camera { Camera }
+import ./color { Color }
+
+with test_tabs
+
+// The sky as it's painted in one window. The camera says only where to look for things.
+type Picture { tab: BrowserTab, camera: Camera, width: F64, height: F64 }
+
+fn Picture.new(session: Session, width: Int, height: Int) -> Picture {
+  session.tab.resize(width, height)
+  wait(250ms)
+  sky = session.tab.bounding_box(css("#sky"))
+  camera = Camera.following(meters(session.day.balloon.basket.x), sky.width, sky.height.round())
+  Picture { tab: session.tab, camera, width: sky.width, height: sky.height.round() }
+}
+
+fn Picture.pixel_of(self, point: Point) -> (F64, F64) {
+  scale = @camera.pixels_per_meter
+  ((meters(point.x) - @camera.left) * scale, (@camera.top - meters(point.y)) * scale)
+}
+
+fn Picture.has_color(self, pixel: (F64, F64), wanted: Color, within: F64) -> Bool {
+  if not (0.0 <= pixel.0 < @width and 0.0 <= pixel.1 < @height) { return false }
+  TestColor { r, g, b, .. } = @tab.color_at(css("#sky"), pixel.0, pixel.1)
+  [F64(r) - wanted.red, F64(g) - wanted.green, F64(b) - wanted.blue].all(gap => gap.abs() <= within)
+}
+
+// Signs have always been drawn at this many pixels to a unit.
+fn Picture.sign_scale(self) -> F64 { max(0.62, min(@width / 860.0, @height / 950.0)) }
+
+// The columns that have a color, in the row that's `down` units below the top of a summit's sign.
+fn Picture.sign_columns(self, summit: Point, down: F64, wanted: Color) -> List<Int> {
+  (x, top) = @pixel_of(Point { ..summit, y: summit.y - 17 * meter })
+  scale = @sign_scale()
+  var found = List<Int>()
+  for column in (x - 160.0 * scale).to_int_clamped()..(x + 90.0 * scale).to_int_clamped() {
+    if @has_color((F64(column), top + down * scale), wanted, 4.0) { found.push(column) }
+  }
+
+  found
+}
+
+fn paint_of(village: Village) -> Color {
+  Color(color_of(village)[1..].parse_digits(16) else panic("a village's color is in hex"))
+}
+
+// How many units wide the painted part of a village's name is.
+fn Picture.name_width(self, village: Village, summit: Point) -> F64 {
+  columns = @sign_columns(summit, 17.0, paint_of(village))
+  [first, .., last] = columns else return 0.0
+  F64(last - first) / @sign_scale()
+}
+
+// Only a whole envelope has this much paper in a row.
+fn Picture.envelopes(self, summit: Point) -> Int {
+  var count = 0, run = 0
+  columns = @sign_columns(summit, 57.5, Color(0xfffcf2))
+  for column in columns {
+    run = if columns.has(column - 1) { run + 1 } else { 1 }
+    if run == (20.0 * @sign_scale()).to_int_clamped() { count += 1 }
+  }
+
+  count
+}
+
+// A cloud's shadow may lie over the hilltop, so its color can be some way off.
+fn expect_shown(session: Session, size: (Int, Int), next: Village, summit: Point, envelopes: Int) {
+  whole_name = Picture(session, 1280, 800).name_width(next, summit)
+  picture = Picture(session, size.0, size.1)
+  near_flag = Point { x: summit.x - 74 * meter, y: summit.y + 50 * meter }
+  for point in [near_flag, Point { ..summit, y: summit.y - 2 * meter }] {
+    expect picture.has_color(picture.pixel_of(point), paint_of(next), 60.0)
+  }
+
+  expect whole_name > 100.0 and (picture.name_width(next, summit) - whole_name).abs() < 4.0
+  expect picture.envelopes(summit) == envelopes
+  envelope = session.day.balloon.envelope()
+  for side in [-26, 26] {
+    cloth = Point { x: envelope.x + side * meter, y: envelope.y + 6 * meter }
+    expect picture.has_color(picture.pixel_of(cloth), Color(0x15141c), 60.0)
+  }
+}
+
+// The balloon takes a few seconds to settle at its mooring.
+fn moored_at_home(number: Int) -> Session {
+  var session = Session(number)
+  session.shrink()
+  session.hold_until(120)
+  session
+}
+
+test "on day 239, a phone and a tablet show Bellcombe from the start, 820 m away" {
+  set_time_limit(5m)
+  session = moored_at_home(239)
+  summit = session.day.world.land.summit(:bellcombe)
+  expect session.day.balloon.grip?.x == summit.x - 820 * meter
+  expect_shown(session, each((390, 800), (320, 480), (768, 1024)), :bellcombe, summit, 1)
+}
+
+// How far inside a village's near flag the anchor holds.
+fn past_near_flag(day: Day, village: Village) -> Int? {
+  (try day.balloon.grip).x - (day.world.land.summit(village).x - 80 * meter)
+}
+
+test "on day 52, the smallest phone shows Castle Crag from Bellcombe’s near flag, 900 m away" {
+  set_time_limit(5m)
+  var session = moored_at_home(52)
+  session.hold_until(140)
+  session.drift_until(500)
+  session.hold_until(650)
+  summit = session.day.world.land.summit(:castle_crag)
+  expect past_near_flag(session.day, :bellcombe) == 79
+  expect session.day.balloon.grip?.x == summit.x - 900 * meter + 79
+  expect_shown(session, (320, 480), :castle_crag, summit, 2)
+}
+
+test "on day 87, a phone shows the next lap’s Applegarth from the near flag of Four Sails" {
+  set_time_limit(5m)
+  var session = Session(87)
+  session.shrink()
+  session.play_until(:patient, day => day.anchored_at() == :evenstar)
+  session.hold_until(3340)
+  session.drift_until(3680)
+  session.hold_until(3870)
+  summit = session.day.world.land.summit_on_lap(:applegarth, lap_length)
+  expect past_near_flag(session.day, :four_sails) == 86
+  expect session.day.balloon.grip?.x == summit.x - 900 * meter + 86
+  expect_shown(session, (390, 800), :applegarth, summit, 3)
+}
+
+// The sky is 698 pixels high, and these places were measured before phones had their own framing.
+test "on day 239, a window of 1280 by 800 has the balloon and both hilltops where they were" {
+  set_time_limit(5m)
+  session = moored_at_home(239)
+  (picture, ground) = (Picture(session, 1280, 800), session.day.world.land)
+  places = [session.day.balloon.envelope(), ground.summit(:applegarth), ground.summit(:bellcombe)]
+  pixels = places.map(place => picture.pixel_of(place))
+  expect pixels.map(((x, y)) => (x.round(), y.round()))
+    == [(434.0, 456.0), (423.0, 527.0), (1025.0, 503.0)]
+  expect_shown(session, (1280, 800), :bellcombe, ground.summit(:bellcombe), 1)
+}
