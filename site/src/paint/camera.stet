@@ -10,7 +10,19 @@ pub data Camera { left: F64, right: F64, top: F64, pixels_per_meter: F64 }
 
 pub fn meters(centimeters: Int) -> F64 { F64(centimeters) / F64(meter) }
 
+// The claims are about a sky of these sizes in pixels, and a flight of up to 100 km.
+spec fn is_covered(x: F64, width: F64, height: F64) -> Bool {
+  0.0 <= x <= 100_000.0 and 320.0 <= width <= 20_000.0 and 180.0 <= height <= 20_000.0
+}
+
 pub fn Camera.following(x: F64, width: F64, height: F64) -> Camera {
+  // The view is as wide as the window, and runs from behind the balloon to past the next summit.
+  claim if is_covered(x, width, height) {
+    result.left <= x - 100.0
+      and result.right >= x + 920.0
+      and ((result.right - result.left) * result.pixels_per_meter - width).abs() <= 0.01
+  }
+
   pixels_per_meter = min(width / least_width, height / least_height)
   span = width / pixels_per_meter
 
