@@ -16,9 +16,6 @@ The spec doesn't settle these.
 
 - **Should a flight survive a reload?** Only the best score does. Saving the flight too would bring a
   player back to the pause card, and would add the whole day to what's stored.
-- **Should an upright phone always show the next hilltop?** It shows 710 m downwind. From a hilltop's
-  near flag, the next one is further than that on a third of the crossings. Showing it would draw
-  everything a tenth smaller.
 - **Must every day allow all 18 letters?** Nothing makes it so. A one-off search found a way on each
   day of 2027, though the patient test pilot manages only 199 of them. To promise it, the game would
   have to search each day first, and skip any that fail.
@@ -43,6 +40,13 @@ If you deliver everything early, the rest of the day hurries by to sunset.
 Each date has its own hills, weather and letters, and a link such as `?day=8` chooses one. Your best
 for each day is kept in the browser: the most letters, and then the earliest last delivery. It's saved
 at each hilltop, so it counts even if you leave before sunset. The flight itself isn't saved.
+
+## What's in view
+
+At anchor on a hilltop, any window from 320 pixels wide shows the whole balloon, and the next hilltop
+from its near flag to its summit, with its name and its envelopes. A narrow window draws the scene up
+to a fifth smaller for that, but not the signs, which move in from the edges instead. Signs never cover
+each other. The view follows only the balloon, so it doesn't jump when the anchor catches or lets go.
 
 ## What counts as a hop
 

@@ -1,5 +1,8 @@
 import ../rules/day { Day }
+import ../rules/land { Land }
 import ../rules/pilots { Masher, Pilot }
+import ../rules/village { Village }
+import ../rules/world { World }
 
 type Width = Int where 320 <= it <= 2000
 type Height = Int where 180 <= it <= 1400
@@ -23,10 +26,46 @@ test "whenever the anchor holds on a hilltop, the balloon and the next hilltop a
       camera = sky.camera(meters(basket.x))
       expect camera.left < summit - 80.0 and summit + 10.0 < camera.right
 
+      // A sign is up to 170 units wide, and its envelopes end 62 units below its top.
+      for end in [-85.0, 85.0] {
+        edge = camera.sign_middle(summit) + end * camera.sign_unit
+        expect camera.left - 0.001 < edge < camera.right + 0.001
+      }
+
+      expect meters(first.y) - 17.0 - 62.0 * camera.sign_unit > 0.0
+
       // The envelope reaches 45 m to each side of the basket, and 110 m above it.
       expect camera.left < meters(basket.x) - 45.0 and meters(basket.y) + 110.0 < camera.top
     }
 
     day.step(if is_random { masher.holds() } else { Pilot.hasty.holds(day) })
   }
+}
+
+// Each sign that a day's hills have near x, from upwind to downwind, as its left and right ends.
+fn sign_ends(camera: Camera, ground: Land) -> List<(F64, F64)> {
+  summits = Village.all.flat_map(it => camera.sightings(meters(ground.summit(it).x), 1000.0))
+  reach = 85.0 * camera.sign_unit
+  summits.sorted().map(x => (camera.sign_middle(x) - reach, camera.sign_middle(x) + reach))
+}
+
+test "all round the ring, signs never cover each other, and nothing jumps" (seed: u16, sky: Sky) {
+  ground = World.generate(seed).land
+  for place in 0..4200 by 7 {
+    (camera, later) = (sky.camera(F64(place)), sky.camera(F64(place) + 1.0))
+    ends = sign_ends(camera, ground)
+    for index in 1..ends.size { expect ends[index - 1].1 < ends[index].0 }
+
+    // When the balloon moves a meter, so does the view, and no sign moves further.
+    expect (later.left - camera.left - 1.0).abs() < 0.001
+    for village in Village.all {
+      summit = meters(ground.summit(village).x)
+      expect (later.sign_middle(summit) - camera.sign_middle(summit)).abs() < 1.001
+    }
+  }
+}
+
+test "a wide window has its signs right under their summits" (summit: u16) {
+  camera = Camera.following(3000.0, 1280.0, 698.0)
+  expect camera.sign_middle(F64(summit)) == F64(summit) and camera.sign_unit == 1.0
 }

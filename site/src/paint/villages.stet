@@ -5,32 +5,37 @@ import ../rules/land { Land, hilltop_reach }
 import ../rules/village { Village }
 import ./brush { Frame, Pen, box, line, polygon, serif }
 import ./buildings { paint_cottage, paint_landmark }
-import ./camera { meters }
+import ./camera { meters, sign_reach }
 import ./color { color_of }
 
 // A landmark stands downwind of its summit, since the balloon usually moors at the other end.
 pub const landmark_offset = 48.0
 
 pub fn paint(frame: Frame, ground: Land) {
-  at_each_summit(frame, ground, village => {
+  at_each_summit(frame, ground, 200.0, (village, _) => {
     paint_buildings(frame, village)
     paint_green(frame, village)
   })
 }
 
 pub fn paint_signs(frame: Frame, day: Day) {
-  at_each_summit(frame, day.world.land, village => {
-    paint_sign(frame, village, day.mail.carried_for(village))
+  camera = frame.camera
+
+  // A sign may have moved by as much as it reaches.
+  at_each_summit(frame, day.world.land, 2.0 * sign_reach * camera.sign_unit, (village, x) => {
+    frame.pen.translate(camera.sign_middle(x) - x, 17)
+    frame.pen.scale(camera.sign_unit, camera.sign_unit)
+    paint_sign(frame.pen, village, day.mail.carried_for(village))
   })
 }
 
-fn at_each_summit(frame: Frame, ground: Land, paint_there: fn(Village)) {
+fn at_each_summit(frame: Frame, ground: Land, margin: F64, paint_there: fn(Village, F64)) {
   for village in Village.all {
     summit = ground.summit(village)
-    for x in frame.camera.sightings(meters(summit.x), 200.0) {
+    for x in frame.camera.sightings(meters(summit.x), margin) {
       frame.pen.save()
       frame.pen.translate(x, -meters(summit.y))
-      paint_there(village)
+      paint_there(village, x)
       frame.pen.restore()
     }
   }
@@ -57,17 +62,13 @@ fn paint_green(frame: Frame, village: Village) {
 }
 
 // Under a village's name is an envelope for each letter that the balloon is bringing it.
-fn paint_sign(frame: Frame, village: Village, letters: Int) {
-  pen = frame.pen
-
-  // The sign stays readable on a small screen.
-  size = max(1.0, 0.62 / frame.camera.pixels_per_meter)
-  pen.translate(0, 17)
-  pen.scale(size, size)
+fn paint_sign(pen: Pen, village: Village, letters: Int) {
   pen.font = "italic bold 22px {serif}"
   pen.text_align = :center
   pen.text_baseline = :middle
-  width = pen.measure_text(village.title).width + 30.0
+
+  // If a device has only a very wide font, the name takes some of the room at the sign's ends.
+  width = min(pen.measure_text(village.title).width + 30.0, 2.0 * sign_reach)
   box(pen, color_of(village), -width / 2.0, 0.0, width, 34.0, rounding: 17.0)
   pen.fill_style = "white"
   pen.fill_text(village.title, 0, 17)
