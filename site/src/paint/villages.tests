@@ -142,3 +142,21 @@ test "on day 239, a window of 1280 by 800 has the balloon and both hilltops wher
     == [(434.0, 456.0), (423.0, 527.0), (1025.0, 503.0)]
   expect_shown(session, (1280, 800), :bellcombe, ground.summit(:bellcombe), 1)
 }
+
+// On day 87, Four Sails has three letters, and the toast that lists them is up for five seconds.
+test "a short window keeps the next hilltop in sight, between the toast and the dock" {
+  set_time_limit(5m)
+  var session = Session(87)
+  session.shrink()
+  session.play_until(:patient, day => day.anchored_at() == :four_sails)
+  summit = session.day.world.land.summit_on_lap(:applegarth, lap_length)
+  for (width, height) in [(320, 320), (360, 360), (320, 420), (320, 480), (568, 240), (900, 200)] {
+    picture = Picture(session, width, height)
+    expect picture.envelopes(summit) == 3 and picture.height <= F64(height)
+    basket = session.day.balloon.basket
+    crown = picture.pixel_of(Point { ..basket, y: basket.y + 106 * meter })
+    for cover in session.tab.bounding_boxes(css(".toast, .tally")) {
+      expect cover.y + cover.height < crown.1
+    }
+  }
+}
