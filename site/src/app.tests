@@ -165,6 +165,20 @@ test "the controls fit a phone either way up, and a tablet" {
   }
 }
 
+// The camera's claims and tests are about such a sky.
+test "every window shows all of a sky that’s as wide as it is, and at least 180 pixels high" {
+  set_time_limit(3m)
+  tab = open_game()
+  for width in [320, 400, 700, 1100] {
+    for height in 180..=500 by 20 {
+      tab.resize(width, height)
+      sky = tab.bounding_box(css("#sky"))
+      expect (sky.x, sky.y, sky.width) == (0.0, 0.0, F64(width))
+      expect 180.0 <= sky.height <= F64(height)
+    }
+  }
+}
+
 test "random use doesn't break the page" {
   set_time_limit(3m)
   open_game().run_random_steps(40)
