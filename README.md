@@ -48,6 +48,9 @@ from its near flag to its summit, with its name and its envelopes. A narrow wind
 to a fifth smaller for that, but not the signs, which move in from the edges instead. Signs never cover
 each other. The view follows only the balloon, so it doesn't jump when the anchor catches or lets go.
 
+The sky keeps at least 180 pixels of height, so a window under about 270 loses the bottom of the dock.
+The welcome and pause cards can cover the scene on a phone, but only while the day stands still.
+
 ## What counts as a hop
 
 A hop starts when you let go on a hilltop. It ends where the anchor holds on another hilltop, or on the

@@ -29,7 +29,8 @@ main {
 /* All of the field is the button, so nothing in it may scroll, zoom or be selected. */
 .field {
   display: grid;
-  grid-template: minmax(0, 1fr) auto / minmax(0, 1fr);
+  /* In a lower sky, the villages' signs would cover each other and lose their envelopes. */
+  grid-template: minmax(180px, 1fr) auto / minmax(0, 1fr);
   height: 100%;
   cursor: pointer;
   touch-action: none;
@@ -86,4 +87,14 @@ main {
   .notice { top: 3.4rem; padding: 0.5rem 0.8rem }
   .notice :is(h1, h2) { font-size: 1.5rem }
   .notice p { margin-top: 0.3rem; font-size: 0.8rem; line-height: 1.3 }
+}
+
+/* A delivery's toast has to end above the balloon. In the lowest skies, it lies over the top bar. */
+@media (height < 38rem) {
+  .toasts { --toasts-inset: 2.5rem auto auto 0.25rem }
+  .toast { padding: 0.2rem 0.5rem; font-size: 0.75rem; line-height: 1.2 }
+}
+
+@media (height < 20rem), (height < 29rem) and (orientation: portrait) {
+  .toasts { --toasts-inset: 0 auto auto 0.25rem }
 }

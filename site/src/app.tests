@@ -152,8 +152,8 @@ test "Tab brings up every tooltip on the page, whether or not the day is under w
   expect tips.size == count > 0
 }
 
-test "the controls fit a phone either way up, and a tablet" {
-  (width, height) = each((320, 568), (667, 375), (768, 1024))
+test "the controls fit a phone either way up, half of its screen, and a tablet" {
+  (width, height) = each((320, 568), (667, 375), (320, 320), (320, 417), (768, 1024))
   tab = open_game()
   tab.resize(width, height)
   tab.key_down("space")

@@ -114,6 +114,20 @@ li.waiting::after {
   .anchor { width: 100% }
 }
 
+/* On half of a phone's screen, the sky leaves no room for four rows. */
+@media (height < 26rem) and (orientation: portrait) {
+  .dock {
+    grid-template: "advice advice" "gauge anchor" "mailbag mailbag" / 1fr auto;
+    gap: 0 0.5rem;
+    padding: 0 0.5rem;
+  }
+
+  .advice { height: 2.2rem; font-size: 0.95rem }
+  .gauge { font-size: 0.85rem }
+  .mailbag { margin-top: 0.1rem }
+  .anchor { width: 7rem; height: 2.5rem; padding: 0 0.6rem; font-size: 0.85rem; line-height: 1.1 }
+}
+
 @media (width < 66rem) and (orientation: landscape) {
   .dock {
     grid-template: "advice advice advice" "gauge anchor mailbag" / 1fr auto 1fr;
