@@ -9,7 +9,13 @@ import ./help { Help }
 import ./paint/scene
 import ./postcard { Postcard }
 import ./sound
+import ./speaker { Speaker, WebAudio }
 import ./top_bar { TopBar }
+
+with Speaker = WebAudio {}
+
+// No note gets past the check of whether the sound is off.
+claim never uses Speaker.play except [sound.play_note]
 
 type Command = pause | toggle_sound | show_help
 

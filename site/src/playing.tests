@@ -31,7 +31,7 @@ pub fn Session.hold_until(edit self, tick: Int) { @play(_ => true, day => day.ti
 pub fn Session.drift_until(edit self, tick: Int) { @play(_ => false, day => day.tick >= tick) }
 
 // The player decides once a frame, which is every ten ticks.
-fn Session.play(edit self, holds: fn(Day) -> Bool, is_done: fn(Day) -> Bool) {
+pub fn Session.play(edit self, holds: fn(Day) -> Bool, is_done: fn(Day) -> Bool) {
   var frames = 0
   while not is_done(@day) and not @day.is_over() {
     if holds(@day) != @is_holding {

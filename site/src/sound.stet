@@ -1,15 +1,12 @@
 // A few soft notes for the things that happen.
-import browser
 import storage
+import ./speaker { Note, Speaker }
 
 // A pentatonic scale, so that any number of letters makes a tune.
 const scale = [523.25, 659.25, 783.99, 880.0, 1046.5, 1318.5]
 
 live muted = storage.slot("muted", false)
 pub live is_muted = @muted.value
-
-// A browser allows sound only after a press, so this is made for the first note.
-var audio: AudioContext? = none
 
 pub fn toggle() { @muted.set(not @is_muted) }
 
@@ -29,16 +26,5 @@ pub fn play_delivery(letters: Int) {
 
 fn play_note(frequency: F64, delay: F64 = 0.0, seconds: F64 = 1.3) {
   if @is_muted { return }
-  if @audio is none and window.supports("AudioContext") { @audio = AudioContext() }
-  context = @audio else return
-  start = context.current_time + delay
-  tone = OscillatorNode(context, frequency: frequency, type: :triangle)
-  volume = GainNode(context)
-  volume.gain.set_value_at_time(0.0, start)
-  volume.gain.linear_ramp_to_value_at_time(0.16, start + 0.01)
-  volume.gain.exponential_ramp_to_value_at_time(0.001, start + seconds)
-  tone.connect(volume)
-  volume.connect(context.destination)
-  tone.start(start)
-  tone.stop(start + seconds)
+  Speaker.play(Note { frequency, delay, seconds })
 }

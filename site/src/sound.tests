@@ -1,0 +1,113 @@
+import test_tabs { wait }
+import ./playing { Session }
+import ./rules/day { Day }
+import ./rules/pilots { Masher, Pilot }
+
+type FakeSpeaker {}
+
+FakeSpeaker is Speaker {
+  fn play(self, _note: Note) {}
+}
+
+with test_tabs, Speaker = FakeSpeaker {}
+
+const low_note = 147.0
+const falling_notes = [196.0, 165.0, 123.0]
+const letter_notes = [523.25, 659.25, 783.99, 880.0, 1046.5]
+
+fn notes() -> List<Note> { Speaker.play.calls.map(call => call.args.note) }
+
+fn pitches() -> List<F64> { notes().map(note => note.frequency) }
+
+// Starts a day, presses `keys`, and lets go at 7:01. A minute is ten ticks.
+fn set_off(number: Int, keys: Str = "") -> Session {
+  var session = Session(number)
+  session.shrink()
+  for key in keys.words() { session.tab.press(key) }
+  session.hold_until(10)
+  session.drift_until(20)
+  session
+}
+
+// On day 8, a hold from 7:37 catches Bellcombe at about 7:40, with one letter for it.
+fn catch_bellcombe(edit session: Session) {
+  session.drift_until(370)
+  session.hold_until(410)
+  expect session.day.anchored_at() == :bellcombe and session.day.mail.delivered_count() == 1
+}
+
+// On day 1, a balloon that's left to drift comes down cold at 7:32.
+fn come_down_cold(edit session: Session) {
+  session.drift_until(330)
+  expect session.day.balloon.collapsed_for > 0
+}
+
+// Lets go of the ground for a moment, and catches it again.
+fn catch_again(edit session: Session) {
+  session.drift_until(session.day.tick + 10)
+  session.hold_until(session.day.tick + 40)
+  expect session.day.balloon.grip is not none
+}
+
+test "a catch has one low note, and its one letter has one more" {
+  var session = set_off(8)
+  session.drift_until(370)
+  expect pitches() == []
+  catch_bellcombe(edit session)
+  wait(3s)
+  expect pitches() == [low_note, letter_notes[0]]
+}
+
+test "a cold landing has three falling notes, one after another" {
+  var session = set_off(1)
+  session.drift_until(310)
+  expect pitches() == []
+  come_down_cold(edit session)
+  wait(3s)
+  expect pitches() == falling_notes
+  expect notes()[0].delay < notes()[1].delay < notes()[2].delay
+}
+
+test "after M no note starts, and after another M the next catch is heard" {
+  number = each(8, 1)
+  var session = set_off(number, keys: "m")
+  if number == 8 { catch_bellcombe(edit session) } else { come_down_cold(edit session) }
+  expect pitches() == []
+  session.tab.press("m")
+  catch_again(edit session)
+  expect pitches() == [low_note]
+}
+
+// The notes that a tick calls for.
+fn notes_due(was: Day, day: Day) -> List<F64> {
+  var due = List<F64>()
+  if was.balloon.grip is none and day.balloon.grip is not none { due.push(low_note) }
+  if day.balloon.collapsed_for > was.balloon.collapsed_for { due.extend(falling_notes) }
+  due.extend(letter_notes[..day.mail.delivered_count() - was.mail.delivered_count()])
+  due
+}
+
+test "through a long flight, each catch, fall and letter has its notes, and there are no others" {
+  set_time_limit(5m)
+  is_random = each(false, true)
+  var session = Session(87), masher = Masher(4), presses = List<Bool>()
+  var day = copy session.day, due = List<F64>()
+  session.shrink()
+  session.play(
+    now => {
+      is_holding = if is_random { masher.holds() } else { Pilot.patient.holds(now) }
+      presses.extend([is_holding; 10])
+      is_holding
+    },
+    now => now.tick >= 3000,
+  )
+
+  for is_holding in presses {
+    was = copy day
+    day.step(is_holding)
+    due.extend(notes_due(was, day))
+  }
+
+  expect pitches() == due
+  expect due.has(if is_random { falling_notes[0] } else { letter_notes[2] })
+}

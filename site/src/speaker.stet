@@ -1,0 +1,31 @@
+// The browser's audio. It's behind a port so that tests can listen.
+import browser
+
+// The delay and the length are in seconds.
+pub data Note { frequency: F64, delay: F64, seconds: F64 }
+
+pub port Speaker {
+  play(note: Note)
+}
+
+// A browser allows sound only after a press, so this is made for the first note.
+var audio: AudioContext? = none
+
+pub data WebAudio {}
+
+pub WebAudio is Speaker {
+  fn play(self, note: Note) {
+    if speaker.audio is none and window.supports("AudioContext") { speaker.audio = AudioContext() }
+    context = speaker.audio else return
+    start = context.current_time + note.delay
+    tone = OscillatorNode(context, frequency: note.frequency, type: :triangle)
+    volume = GainNode(context)
+    volume.gain.set_value_at_time(0.0, start)
+    volume.gain.linear_ramp_to_value_at_time(0.16, start + 0.01)
+    volume.gain.exponential_ramp_to_value_at_time(0.001, start + note.seconds)
+    tone.connect(volume)
+    volume.connect(context.destination)
+    tone.start(start)
+    tone.stop(start + note.seconds)
+  }
+}
