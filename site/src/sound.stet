@@ -26,5 +26,6 @@ pub fn play_delivery(letters: Int) {
 
 fn play_note(frequency: F64, delay: F64 = 0.0, seconds: F64 = 1.3) {
   if @is_muted { return }
+  if Speaker.state() == :closed { Speaker.open() }
   Speaker.play(Note { frequency, delay, seconds })
 }

@@ -2,14 +2,34 @@ import test_tabs { wait }
 import ./playing { Session }
 import ./rules/day { Day }
 import ./rules/pilots { Masher, Pilot }
+import ./speaker { State }
 
-type FakeSpeaker {}
-
-FakeSpeaker is Speaker {
-  fn play(self, _note: Note) {}
+// What a test can do to the audio, and hear of it.
+port Phone {
+  take_call()
+  heard() readonly -> List<F64>
 }
 
-with test_tabs, Speaker = FakeSpeaker {}
+type FakePhone { state: State = :closed, waiting: List<F64> = [], heard: List<F64> = [] }
+
+FakePhone is Speaker {
+  fn state(self) -> State { @state }
+
+  fn open(edit self) { @state = :awake }
+
+  fn play(edit self, note: Note) {
+    if @state == :awake { @heard.push(note.frequency) }
+    if @state == :asleep { @waiting.push(note.frequency) }
+  }
+}
+
+FakePhone is Phone {
+  fn take_call(edit self) { @state = :asleep }
+
+  fn heard(self) -> List<F64> { @heard }
+}
+
+with test_tabs, Speaker, Phone = FakePhone {}
 
 const low_note = 147.0
 const falling_notes = [196.0, 165.0, 123.0]
@@ -110,4 +130,15 @@ test "through a long flight, each catch, fall and letter has its notes, and ther
 
   expect pitches() == due
   expect due.has(if is_random { falling_notes[0] } else { letter_notes[2] })
+}
+
+test "the first press opens the audio, and after a call the next one wakes it" {
+  var session = set_off(8)
+  expect Speaker.state() == :awake and pitches() == []
+
+  Phone.take_call()
+  session.tab.press("space")
+  expect Speaker.state() == :awake
+  catch_bellcombe(edit session)
+  expect Phone.heard() == [low_note, letter_notes[0]]
 }

@@ -4,18 +4,35 @@ import browser
 // The delay and the length are in seconds.
 pub data Note { frequency: F64, delay: F64, seconds: F64 }
 
+pub type State = closed | asleep | awake
+
 pub port Speaker {
+  state() readonly -> State
+  // It stays closed if the browser has no audio.
+  open()
+  // A note is lost if the audio is closed, and waits if it's asleep.
   play(note: Note)
 }
 
-// A browser allows sound only after a press, so this is made for the first note.
 var audio: AudioContext? = none
 
 pub data WebAudio {}
 
 pub WebAudio is Speaker {
+  fn state(self) -> State {
+    context = speaker.audio else return :closed
+    match context.state {
+      :closed => :closed
+      :suspended | :interrupted => :asleep
+      :running => :awake
+    }
+  }
+
+  fn open(self) {
+    if window.supports("AudioContext") { speaker.audio = AudioContext() }
+  }
+
   fn play(self, note: Note) {
-    if speaker.audio is none and window.supports("AudioContext") { speaker.audio = AudioContext() }
     context = speaker.audio else return
     start = context.current_time + note.delay
     tone = OscillatorNode(context, frequency: note.frequency, type: :triangle)
