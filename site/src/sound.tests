@@ -1,5 +1,5 @@
-import test_tabs { wait }
-import ./playing { Session }
+import test_tabs { css, wait }
+import ./playing { Session, open_game }
 import ./rules/day { Day }
 import ./rules/pilots { Masher, Pilot }
 import ./speaker { State }
@@ -10,12 +10,19 @@ port Phone {
   heard() readonly -> List<F64>
 }
 
-type FakePhone { state: State = :closed, waiting: List<F64> = [], heard: List<F64> = [] }
+type FakePhone {
+  has_audio: Bool = true,
+  state: State = :closed,
+  waiting: List<F64> = [],
+  heard: List<F64> = [],
+}
 
 FakePhone is Speaker {
   fn state(self) -> State { @state }
 
-  fn open(edit self) { @state = :awake }
+  fn open(edit self) {
+    if @has_audio { @state = :awake }
+  }
 
   fn play(edit self, note: Note) {
     if @state == :awake { @heard.push(note.frequency) }
@@ -141,4 +148,40 @@ test "the first press opens the audio, and after a call the next one wakes it" {
   expect Speaker.state() == :awake
   catch_bellcombe(edit session)
   expect Phone.heard() == [low_note, letter_notes[0]]
+}
+
+// Browsers differ in which half of a press lets sound start, so each half has to try.
+test "every press and every release leaves the audio awake, and nothing else opens it" {
+  tab = open_game()
+  wait(1s)
+  expect Speaker.state() == :closed
+  way = each("space", "down", "enter", "m", "finger", "mouse", "sound button")
+  tab.focus(css(".anchor"))
+  if way == "mouse" { tab.hover(css(".anchor")) }
+  if way == "sound button" { tab.hover("Turn the sound off") }
+  for is_down in [true, false, true, false] {
+    match way {
+      "finger" => if is_down { tab.finger_down(css("#sky"), 100.0, 500.0) } else { tab.finger_up() }
+      "mouse" | "sound button" => if is_down { tab.pointer_down() } else { tab.pointer_up() }
+      else => if is_down { tab.key_down(way) } else { tab.key_up(way) }
+    }
+
+    expect Speaker.state() == :awake and Speaker.open.calls.size == 1
+    Phone.take_call()
+  }
+}
+
+test "the notes that were due while the audio slept aren’t heard when it wakes" {
+  var session = set_off(1)
+  Phone.take_call()
+  come_down_cold(edit session)
+  catch_again(edit session)
+  expect Phone.heard() == [low_note]
+}
+
+test "a browser with no audio plays on in silence"
+    with Speaker, Phone = FakePhone { has_audio: false } {
+  var session = set_off(8)
+  catch_bellcombe(edit session)
+  expect session.tab.texts(css(".delivered")) == ["1 of 18"] and Phone.heard() == []
 }
