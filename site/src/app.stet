@@ -38,6 +38,7 @@ fn is_anchor_key(event: KeyEvent) -> Bool {
 }
 
 fn press_key(event: KeyEvent) {
+  sound.wake()
   if is_anchor_key(event) {
     event.prevent_default()
     if not event.repeat { game.hold(:keyboard(event.key)) }
@@ -51,6 +52,8 @@ fn press_key(event: KeyEvent) {
 }
 
 fn release_key(event: KeyEvent) {
+  sound.wake()
+
   // Some browsers would otherwise click whichever button has the focus.
   if is_anchor_key(event) { event.prevent_default() }
   game.release(:keyboard(event.key))
@@ -69,7 +72,13 @@ fn keep_painting(canvas: HTMLCanvasElement) {
 }
 
 view Page() {
-  <main class="light" on.keydown={press_key(event)} on.keyup={release_key(event)}>
+  <main
+    class="light"
+    on.keydown={press_key(event)}
+    on.keyup={release_key(event)}
+    on.pointerdown={sound.wake()}
+    on.pointerup={sound.wake()}
+  >
     // With a handler for moves, this hears the pointer go up even outside the window.
     <div
       class="field"

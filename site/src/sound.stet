@@ -10,6 +10,16 @@ pub live is_muted = @muted.value
 
 pub fn toggle() { @muted.set(not @is_muted) }
 
+// Some browsers let audio open or wake only during a press or a release, so each one calls this.
+pub fn wake() {
+  if Speaker.state() == :closed { Speaker.open() }
+  if Speaker.state() == :asleep {
+    // The notes that it slept through would otherwise all sound at once.
+    Speaker.hush()
+    Speaker.resume()
+  }
+}
+
 pub fn play_catch() { play_note(147.0, seconds: 0.16) }
 
 pub fn play_collapse() {
@@ -26,6 +36,5 @@ pub fn play_delivery(letters: Int) {
 
 fn play_note(frequency: F64, delay: F64 = 0.0, seconds: F64 = 1.3) {
   if @is_muted { return }
-  if Speaker.state() == :closed { Speaker.open() }
   Speaker.play(Note { frequency, delay, seconds })
 }

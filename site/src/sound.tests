@@ -24,6 +24,13 @@ FakePhone is Speaker {
     if @has_audio { @state = :awake }
   }
 
+  fn resume(edit self) {
+    @state = :awake
+    @heard.append(replace(edit @waiting, []))
+  }
+
+  fn hush(edit self) { @waiting.clear() }
+
   fn play(edit self, note: Note) {
     if @state == :awake { @heard.push(note.frequency) }
     if @state == :asleep { @waiting.push(note.frequency) }
