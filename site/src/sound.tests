@@ -8,6 +8,9 @@ import ./speaker { State }
 port Phone {
   take_call()
   heard() readonly -> List<F64>
+
+  // Notes last half a second or more, and this takes each to last until it's cut off.
+  is_sounding() readonly -> Bool
 }
 
 type FakePhone {
@@ -15,6 +18,7 @@ type FakePhone {
   state: State = :closed,
   waiting: List<F64> = [],
   heard: List<F64> = [],
+  is_sounding: Bool = false,
 }
 
 FakePhone is Speaker {
@@ -29,9 +33,13 @@ FakePhone is Speaker {
     @heard.append(replace(edit @waiting, []))
   }
 
-  fn hush(edit self) { @waiting.clear() }
+  fn hush(edit self) {
+    @waiting.clear()
+    @is_sounding = false
+  }
 
   fn play(edit self, note: Note) {
+    @is_sounding = true
     if @state == :awake { @heard.push(note.frequency) }
     if @state == :asleep { @waiting.push(note.frequency) }
   }
@@ -41,6 +49,8 @@ FakePhone is Phone {
   fn take_call(edit self) { @state = :asleep }
 
   fn heard(self) -> List<F64> { @heard }
+
+  fn is_sounding(self) -> Bool { @is_sounding }
 }
 
 with test_tabs, Speaker, Phone = FakePhone {}
@@ -110,6 +120,14 @@ test "after M no note starts, and after another M the next catch is heard" {
   session.tab.press("m")
   catch_again(edit session)
   expect pitches() == [low_note]
+}
+
+test "M in the middle of a cold landing’s notes cuts off the rest" {
+  var session = set_off(1)
+  come_down_cold(edit session)
+  expect Phone.is_sounding()
+  session.tab.press("m")
+  expect not Phone.is_sounding()
 }
 
 // The notes that a tick calls for.
