@@ -130,6 +130,24 @@ test "M in the middle of a cold landing’s notes cuts off the rest" {
   expect not Phone.is_sounding()
 }
 
+test "however the sound is turned off, nothing sounds until it’s on again" {
+  set_time_limit(3m)
+  way = each("key", "button", "other tab")
+  var session = set_off(1)
+  come_down_cold(edit session)
+  for is_off in [true, false, true, false] {
+    match way {
+      "key" => session.tab.press("m")
+      "button" => session.tab.click(if is_off { "Turn the sound off" } else { "Turn the sound on" })
+      else => session.tab.store(:local, "muted", "{is_off}")
+    }
+
+    expect not Phone.is_sounding()
+    catch_again(edit session)
+    expect Phone.is_sounding() == not is_off
+  }
+}
+
 // The notes that a tick calls for.
 fn notes_due(was: Day, day: Day) -> List<F64> {
   var due = List<F64>()
