@@ -51,6 +51,14 @@ each other. The view follows only the balloon, so it doesn't jump when the ancho
 The sky keeps at least 180 pixels of height, so a window under about 270 loses the bottom of the dock.
 The welcome and pause cards can cover the scene on a phone, but only while the day stands still.
 
+## The sound
+
+There's one low note when the anchor catches, three falling notes for a cold landing, and one note for
+each letter delivered. With the sound off no note starts, and turning it off cuts short a tune.
+
+Your first press or release opens the audio, and a later one wakes it if the browser has put it to
+sleep. Notes that were due while it slept are dropped. A browser with no audio plays on in silence.
+
 ## What counts as a hop
 
 A hop starts when you let go on a hilltop. It ends where the anchor holds on another hilltop, or on the

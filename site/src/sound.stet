@@ -10,6 +10,13 @@ pub live is_muted = @muted.value
 
 pub fn toggle() { @muted.set(not @is_muted) }
 
+// The sound can be turned off in the middle of a tune, and from another tab too.
+task hush_when_muted {
+  run while @is_muted
+
+  Speaker.hush()
+}
+
 // Some browsers let audio open or wake only during a press or a release, so each one calls this.
 pub fn wake() {
   if Speaker.state() == :closed { Speaker.open() }

@@ -138,7 +138,7 @@ test "however the sound is turned off, nothing sounds until it’s on again" {
   for is_off in [true, false, true, false] {
     match way {
       "key" => session.tab.press("m")
-      "button" => session.tab.click(if is_off { "Turn the sound off" } else { "Turn the sound on" })
+      "button" => session.tab.click(css("button[aria-label^='Turn the sound']"))
       else => session.tab.store(:local, "muted", "{is_off}")
     }
 
