@@ -10,16 +10,6 @@ It's written in Stet, whose pages are experimental. It has only been tried in Ch
     stet prove          # proves the claims
     stet test           # runs the tests, which need Chromium and Node 22.15 or later
 
-## Open questions
-
-The spec doesn't settle these.
-
-- **Should a flight survive a reload?** Only the best score does. Saving the flight too would bring a
-  player back to the pause card, and would add the whole day to what's stored.
-- **Must every day allow all 18 letters?** Nothing makes it so. A one-off search found a way on each
-  day of 2027, though the patient test pilot manages only 199 of them. To promise it, the game would
-  have to search each day first, and skip any that fail.
-
 ## How to play
 
 - **Hold** Space, the mouse or a finger to trail the anchor. It catches if its rope reaches the
@@ -37,9 +27,12 @@ within two seconds. If that would be on the next hilltop, it says to get ready, 
 P pauses, and so does leaving the window. Hold to carry on. M turns the sound off, and ? opens the help.
 If you deliver everything early, the rest of the day hurries by to sunset.
 
-Each date has its own hills, weather and letters, and a link such as `?day=8` chooses one. Your best
-for each day is kept in the browser: the most letters, and then the earliest last delivery. It's saved
-at each hilltop, so it counts even if you leave before sunset. The flight itself isn't saved.
+Each date has its own hills, weather and letters, and a link such as `?day=8` chooses one. A day isn't
+promised to allow all 18 letters.
+
+Your best for each day is kept in the browser: the most letters, and then the earliest last delivery.
+It's saved at each hilltop, so it counts even if you leave before sunset. A flight doesn't survive a
+reload. Only the best score does.
 
 ## What's in view
 
@@ -50,6 +43,7 @@ each other. The view follows only the balloon, so it doesn't jump when the ancho
 
 The sky keeps at least 180 pixels of height, so a window under about 270 loses the bottom of the dock.
 The welcome and pause cards can cover the scene on a phone, but only while the day stands still.
+A cloud's puffs only roughly fill its outline. The shadow is what counts.
 
 ## The sound
 
@@ -103,11 +97,17 @@ It's also proved that a day starts at anchor in Applegarth, with no hops, every 
 and just that village's in the bag, and that no village writes to itself. A score has the number of
 letters delivered and the time of the last, and scores rank by the first and then by the second.
 
-The proofs stop at the rules, so none covers what's drawn or saved, or how a press reaches `Day.step`.
-They take the sun's slant, the clouds' heights and speeds, and where the envelope is from the same
-definitions as the game. They say nothing of a call that panics. Wherever the compiler can't prove that
-a number fits its type, that the ground has all its posts, or that a cloud's top is at least 2 m wide,
-that's **checked at run time**.
+Of the view, it's proved that it runs from at least 100 m behind the balloon to 920 m ahead, that the
+scene is at most a fifth smaller than its full size, and that the signs keep theirs. The place for the
+sign of any summit from 100 m behind to 910 m ahead is within the view's sides. That's for a sky from
+320 by 180 pixels to 20,000 each way, and the first 100 km of a flight, which is more than a day allows.
+The compiler also checks that every note goes through `play_note`, which asks whether the sound is off.
+
+No proof covers what's painted or saved, or how a press reaches `Day.step`. The proofs take the sun's
+slant, the clouds' heights and speeds, and where the envelope is from the same definitions as the game.
+They say nothing of a call that panics, and `Day.step` isn't proved never to. Wherever the compiler
+can't prove that a number fits its type, that the ground has all its posts, or that a cloud's top is at
+least 2 m wide, that's **checked at run time**, which is taken to be enough.
 
 These are **only tested**:
 
@@ -127,14 +127,17 @@ These are **only tested**:
 - The page: holding, pausing, keeping each day's best, the instruments, the postcard, small screens
   and reaching each tooltip by Tab. Whole days are played in Chromium, and pixels of the shadows, the
   flags, the forecast, the map and its crosses are read back.
-
-No test listens to the sound. A cloud's puffs only roughly fill the outline that casts its shadow, so
-go by the shadow.
+- That the next hilltop is within the view's reach at anchor, that the balloon and the envelopes fit
+  its height, and that signs stay apart and never jump. These are tried on generated days and windows.
+  The pixels of the next hilltop, its name and its envelopes are read back on the longest crossings.
+- Which notes are played, that none is with the sound off, and that presses open and wake the audio.
+  These tests listen to a fake speaker. What the real one puts out has been checked only by hand, and
+  only in Chromium, so nobody has heard it in Safari.
 
 ## Where things are
 
-In site/src, rules/ has the game and paint/ draws it. game.stet holds the state and the clock, and the
-other files are the views and the sound.
+In site/src, rules/ has the game and paint/ draws it. game.stet holds the state and the clock.
+sound.stet chooses the notes, speaker.stet plays them, and the other files are the views.
 
 The page uses Stet's look, icons, dialog, toasts, tooltips, shortcuts and data table. The anchor's keys
 don't go through the shortcuts widget, which hears presses but not releases. The welcome and pause
