@@ -97,10 +97,10 @@ It's also proved that a day starts at anchor in Applegarth, with no hops, every 
 and just that village's in the bag, and that no village writes to itself. A score has the number of
 letters delivered and the time of the last, and scores rank by the first and then by the second.
 
-Of the view, it's proved that it runs from at least 100 m behind the balloon to 920 m ahead, that the
-scene is at most a fifth smaller than its full size, and that the signs keep theirs. The place for the
-sign of any summit from 100 m behind to 910 m ahead is within the view's sides. That's for a sky from
-320 by 180 pixels to 20,000 each way, and the first 100 km of a flight, which is more than a day allows.
+Of the view, it's proved that it runs from at least 100 m behind the balloon to 920 m ahead. The scene
+is at most a fifth smaller than if just 860 m had to fit across, and the signs are no smaller at all.
+The place for the sign of any summit from 100 m behind to 910 m ahead is within the view's sides. That's
+all for a sky from 320 by 180 pixels to 20,000 each way, and for the first 100 km of a flight.
 The compiler also checks that every note goes through `play_note`, which asks whether the sound is off.
 
 No proof covers what's painted or saved, or how a press reaches `Day.step`. The proofs take the sun's

@@ -8,12 +8,16 @@ pub type State = closed | asleep | awake
 
 pub port Speaker {
   state() readonly -> State
+
   // It stays closed if the browser has no audio.
   open()
+
   // The browser takes a moment over this, and may refuse.
   resume()
+
   // A note is lost if the audio is closed, and waits if it's asleep.
   play(note: Note)
+
   // Cuts off the notes that are sounding, and those that are waiting to.
   hush()
 }

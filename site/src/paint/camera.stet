@@ -5,6 +5,9 @@ import ../rules/land { lap_length, meter }
 const least_height = 950.0
 const least_width = 1070.0
 
+// Signs are drawn as if only this much had to fit.
+const width_for_signs = 860.0
+
 // At anchor on a hilltop, its own summit and the next are within these distances of the balloon.
 // The next is furthest from a near flag, where it can be 900 m off.
 const summit_behind = 100.0
@@ -38,8 +41,7 @@ pub fn Camera.following(x: F64, width: F64, height: F64) -> Camera {
       and ((result.right - result.left) * result.pixels_per_meter - width).abs() <= 0.01
   }
 
-  // That makes the scene at most a fifth smaller than its full size, and leaves the signs at
-  // theirs.
+  // The scene is at most a fifth smaller than its full size, and the signs keep theirs.
   spec full_size = min(width / 860.0, height / 950.0)
   claim if is_covered(x, width, height) {
     result.pixels_per_meter >= 0.8 * full_size
@@ -49,8 +51,8 @@ pub fn Camera.following(x: F64, width: F64, height: F64) -> Camera {
   pixels_per_meter = min(width / least_width, height / least_height)
   span = width / pixels_per_meter
 
-  // A sign shrinks less than the scene does, so that it stays readable on a small screen.
-  sign_unit = max(min(width / 860.0, height / least_height), 0.62) / pixels_per_meter
+  // A sign stops shrinking on a small screen, so that it stays readable.
+  sign_unit = max(min(width / width_for_signs, height / least_height), 0.62) / pixels_per_meter
 
   // The middle of the view is 280 m downwind, or further if the next village's sign needs the room.
   // It stops halfway between the two summits, and `sign_middle` does the rest.
