@@ -30,9 +30,22 @@ If you deliver everything early, the rest of the day hurries by to sunset.
 Each date has its own hills, weather and letters, and a link such as `?day=8` chooses one. A day isn't
 promised to allow all 18 letters.
 
-Your best for each day is kept in the browser: the most letters, and then the earliest last delivery.
-It's saved at each hilltop, so it counts even if you leave before sunset. A flight doesn't survive a
-reload. Only the best score does.
+## Express letters, and the score
+
+Each village writes a near, a middle and a far letter, and three of the 18 are express. On day 1
+they're Applegarth's near one, Castle Crag's middle one and Evenstar's far one. Each day after that,
+the three senders move one hill downwind.
+
+An express letter is allowed an hour for each hill downwind from its sender to its address. It's due
+that long after the minute when it's collected, or at 19:00 if that's sooner, and that never changes.
+It's on time all through its due minute. A late one stays in the bag, and can still be delivered.
+
+A delivered letter scores 1 point, or 3 if it's express and on time, so a perfect day is 24.
+
+Your best for each day is kept in the browser: the most points, then the most letters, and then the
+earliest last delivery. One from before there were express letters counts 1 point a letter. It's saved
+at each hilltop, so it counts even if you leave before sunset. A flight doesn't survive a reload. Only
+the best score does.
 
 ## What's in view
 
