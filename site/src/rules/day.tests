@@ -128,3 +128,31 @@ test "waiting for the shadows pays, and no day is hopeless" {
   expect patient.all(count => count >= 10) and patient.count(count => count == 18) >= 10
   expect patient.sum() > hasty.sum() + 2 * seeds.size
 }
+
+// Boils a day down to one number: its letters, each tick of its flight, and each delivery.
+fn fingerprint(number: Int, holds: fn(Day) -> Bool) -> Int {
+  var day = Day.generate(number), facts = List<Int>()
+  while not day.is_over() {
+    day.step(holds(day))
+    facts.extend([day.balloon.basket.x, day.balloon.basket.y, day.balloon.warmth])
+  }
+
+  for letter in day.mail.letters {
+    facts.extend([letter.contents.bytes.sum(byte => Int(byte)), Int(letter.from), Int(letter.to)])
+    facts.push(if letter.stage is :delivered(_, tick) { tick } else { -1 })
+  }
+
+  var hash = 0
+  for fact in facts { hash = (hash * 31 + fact).floor_mod(1_000_000_007) }
+  hash
+}
+
+// The numbers were taken from the game as it was then.
+test "the same presses give the same flights and deliveries as before there were express letters" {
+  var masher = Masher(4)
+  expect [
+    fingerprint(1, day => Pilot.patient.holds(day)),
+    fingerprint(8, day => Pilot.hasty.holds(day)),
+    fingerprint(87, _ => masher.holds()),
+  ] == [967_363_757, 828_140_384, 870_215_139]
+}
