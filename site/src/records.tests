@@ -1,17 +1,6 @@
 import ./rules/day { Day }
 import ./rules/land { meter }
-
-// Day 1 begins with a hold. The button is let go at the first of these times, held at the next, and
-// so on until sunset.
-fn first_day(times: [Str]) -> Day {
-  var day = Day.generate(1), changes = 0
-  while not day.is_over() {
-    if times.get(changes) == clock_time(day.tick) { changes += 1 }
-    day.step(changes % 2 == 0)
-  }
-
-  day
-}
+import ./rules/pilots { fly_by_clock }
 
 fn rows(day: Day) -> List<Text> {
   hops = day.logbook.hops()
@@ -27,23 +16,23 @@ fn crosses(day: Day) -> List<Int> {
 }
 
 test "a fall on the hilltop that's being left starts a hop, which can last into the dusk" {
-  day = first_day(["8:08", "8:16"])
+  day = fly_by_clock(1, "8:08 8:16")
   expect rows(day) == ["1. Applegarth into the dusk | 8:08 to sunset | 0–97% | 1 | 0"]
   expect crosses(day) == [41]
 }
 
 test "anchoring again after such a fall is only a stop along the hop" {
-  day = first_day(["8:08", "8:16", "9:36", "10:18"])
+  day = fly_by_clock(1, "8:08 8:16 9:36 10:18")
   expect rows(day) == ["1. Applegarth to Bellcombe | 8:08 to 10:18 | 0–77% | 1 | 1"]
   expect crosses(day) == [41]
 }
 
 test "two falls with no stop between them are in one row" {
-  day = first_day(["8:08", "10:55"])
+  day = fly_by_clock(1, "8:08 10:55")
   expect rows(day) == ["1. Applegarth to Bellcombe | 8:08 to 10:55 | 0–76% | 2 | 1"]
 }
 
 test "a shuffle with no fall has no row and no cross" {
-  day = first_day(["7:01", "7:03"])
+  day = fly_by_clock(1, "7:01 7:03")
   expect day.anchored_at() == :applegarth and rows(day) == [] and crosses(day) == []
 }

@@ -7,7 +7,7 @@ import ./balloon {
 import ./clouds { Layer }
 import ./land { is_between_flags, meter }
 import ./logbook { Logbook, cold_landings, deliveries }
-import ./mail { Letter, Mail }
+import ./mail { Letter, Mail, is_due_from }
 import ./sun { Tick, sunset, ticks_per_second }
 import ./village { Village, home }
 import ./world { World }
@@ -50,8 +50,11 @@ pub fn Day.new(take world: World, take mail: Mail) -> Day {
 
   // It has all the letters that it was given, as they were written.
   claim result.mail.letters.size == old mail.letters.size
-  claim every i, was in old mail.letters {
-    result.mail.letters[i] == Letter { ..was, stage: result.mail.letters[i].stage }
+  claim every i, was in old mail.letters { is_same_letter(was, result.mail.letters[i]) }
+
+  // An express letter from home is collected at 7:00.
+  claim every letter in result.mail.letters {
+    if letter.from == home { is_due_from(letter, 0) }
   }
 
   balloon = Balloon.moored_at(world.land.summit(home))
@@ -61,7 +64,7 @@ pub fn Day.new(take world: World, take mail: Mail) -> Day {
 
 pub fn Day.generate(seed: Int) -> Day {
   var rng = random.stream(seed, 1)
-  Day(World.generate(seed), Mail.generate(edit rng))
+  Day(World.generate(seed), Mail.generate(edit rng, seed))
 }
 
 pub fn Day.is_over(self) -> Bool { @tick == sunset }
@@ -73,6 +76,10 @@ pub fn Day.anchored_at(self) -> Village? { @world.land.village_at((try @balloon.
 
 spec fn is_anchored_on(day: Day, village: Village) -> Bool {
   day.balloon.grip is some(grip) and is_between_flags(day.world.land, village, grip.x)
+}
+
+spec fn is_same_letter(was: Letter, letter: Letter) -> Bool {
+  letter == Letter { ..was, stage: letter.stage, due: letter.due }
 }
 
 spec fn has_fallen(was: Day, day: Day) -> Bool {
@@ -135,14 +142,22 @@ pub fn Day.step(edit self, is_holding: Bool) {
   // No letter is lost, copied or rewritten, and one that's been delivered never changes again.
   claim @mail.letters.size == old @mail.letters.size
   claim every i, was in old @mail.letters {
-    @mail.letters[i] == Letter { ..was, stage: @mail.letters[i].stage }
-      and (if was.is_delivered() { @mail.letters[i] == was })
+    is_same_letter(was, @mail.letters[i]) and (if was.is_delivered() { @mail.letters[i] == was })
   }
 
   // A letter leaves its sender only for the bag, and only with the anchor holding on that hilltop.
   claim every i, was in old @mail.letters {
     if was.stage == :waiting and @mail.letters[i].stage != :waiting {
       @mail.letters[i].stage == :carried and is_anchored_on(self, was.from)
+    }
+  }
+
+  // An express letter's due time is set when it's collected, and never changes.
+  claim every i, was in old @mail.letters {
+    if was.stage == :waiting and @mail.letters[i].stage != :waiting {
+      is_due_from(@mail.letters[i], @tick)
+    } else {
+      @mail.letters[i].due == was.due
     }
   }
 

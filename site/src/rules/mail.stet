@@ -1,12 +1,29 @@
 // The letters, and the only way in which they're collected and delivered.
 import random { Rng }
-import ./sun { Tick }
-import ./village { Village }
+import ./sun { Minute, Tick, last_minute, minute_at }
+import ./village { Village, home }
 
 pub type Stage = waiting | carried | delivered(village: Village, tick: Tick)
-pub data Letter { contents: Text, from: Village, to: Village, stage: Stage = :waiting }
+
+pub data Letter {
+  contents: Text,
+  from: Village,
+  to: Village,
+  is_express: Bool = false,
+  stage: Stage = :waiting,
+  due: Minute? = none,
+}
 
 pub fn Letter.is_delivered(self) -> Bool { @stage is :delivered(_, _) }
+
+// How long an express letter may take, from when it's collected.
+pub fn Letter.hours_allowed(self) -> Int { @from.hills_to(@to) }
+
+// This is what a letter's due time is in every claim. A minute is 10 ticks, and 720 is 19:00.
+pub spec fn is_due_from(letter: Letter, collected: Tick) -> Bool {
+  due = letter.due else return not letter.is_express
+  letter.is_express and due == min(collected / 10 + 60 * letter.from.hills_to(letter.to), 720)
+}
 
 pub type Mail { pub readonly letters: List<Letter> }
   claim every letter in @letters {
@@ -14,14 +31,20 @@ pub type Mail { pub readonly letters: List<Letter> }
   }
   // No village writes to itself.
   claim every letter in @letters { letter.from != letter.to }
+  // Only an express letter has a due time, and it has one from when it's collected.
+  claim every letter in @letters {
+    (letter.due is not none) == (letter.is_express and letter.stage != :waiting)
+  }
 
 pub fn Mail.new(letters: [Letter]) -> Mail {
   proved require every letter in letters { letter.from != letter.to }
   claim every letter in result.letters { letter.stage == :waiting }
   claim result.letters.size == letters.size
-  claim every i, letter in letters { result.letters[i] == Letter { ..letter, stage: :waiting } }
+  claim every i, letter in letters {
+    result.letters[i] == Letter { ..letter, stage: :waiting, due: none }
+  }
 
-  Mail { letters: letters.map(letter => Letter { ..letter, stage: :waiting }) }
+  Mail { letters: letters.map(letter => Letter { ..letter, stage: :waiting, due: none }) }
 }
 
 // Hands over the letters in the bag that are for this village, and takes on those that wait here.
@@ -31,7 +54,8 @@ pub fn Mail.call_at(edit self, village: Village, tick: Tick) {
     if was.stage == :carried and was.to == village {
       @letters[i] == Letter { ..was, stage: :delivered(village, tick) }
     } else if was.stage == :waiting and was.from == village {
-      @letters[i] == Letter { ..was, stage: :carried }
+      @letters[i] == Letter { ..was, stage: :carried, due: @letters[i].due }
+        and is_due_from(@letters[i], tick)
     } else {
       @letters[i] == was
     }
@@ -39,10 +63,17 @@ pub fn Mail.call_at(edit self, village: Village, tick: Tick) {
 
   for edit letter in @letters {
     match letter.stage {
-      :waiting if letter.from == village => letter.stage = :carried
+      :waiting if letter.from == village => letter.collect(tick)
       :carried if letter.to == village => letter.stage = :delivered(village, tick)
       else => continue
     }
+  }
+}
+
+fn Letter.collect(edit self, tick: Tick) {
+  @stage = :carried
+  if @is_express {
+    @due = min(minute_at(tick) + 60 * @hours_allowed(), last_minute)
   }
 }
 
@@ -69,13 +100,17 @@ const all_contents: List<Text> = [
 
 // Each village writes to its neighbor, to one that's further on, and to one that's far away. So a
 // pilot who misses no hilltop delivers everything in under two laps.
-pub fn Mail.generate(edit rng: Rng) -> Mail {
+pub fn Mail.generate(edit rng: Rng, day_number: Int) -> Mail {
   var contents = copy all_contents
   rng.shuffle(edit contents)
+
+  // These send the near, the middle and the far express letter. They move on by a hill each day.
+  express_senders = [home, :castle_crag, :evenstar].map(first => first.downwind(day_number - 1))
   var letters = List<Letter>()
   for from in Village.all {
-    for hills in [1, rng.between(2, 3), rng.between(4, 5)] {
-      letters.push(Letter { contents: contents[letters.size], from, to: from.downwind(hills) })
+    for reach, hills in [1, rng.between(2, 3), rng.between(4, 5)] {
+      (to, is_express) = (from.downwind(hills), from == express_senders[reach])
+      letters.push(Letter { contents: contents[letters.size], from, to, is_express })
     }
   }
 

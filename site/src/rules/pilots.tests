@@ -3,7 +3,7 @@ import random { Rng }
 import ./balloon { Balloon, rope_length }
 import ./day { Day }
 import ./land { hilltop_reach, meter }
-import ./sun { Tick, sunset, ticks_per_second }
+import ./sun { Tick, clock_time, sunset, ticks_per_second }
 import ./village { Village }
 import ./world { World }
 
@@ -41,6 +41,19 @@ pub fn Pilot.holds(self, day: Day) -> Bool {
 pub fn Pilot.fly(self, seed: Int) -> Day {
   var day = Day.generate(seed)
   while not day.is_over() { day.step(@holds(day)) }
+  day
+}
+
+// The day begins with a hold. The button is let go at the first of these times, held at the next,
+// and so on.
+pub fn holds_by_clock(day: Day, times: Str) -> Bool {
+  now = clock_time(day.tick).pad_start(5)
+  times.words().list().count(time => time.pad_start(5) <= now) % 2 == 0
+}
+
+pub fn fly_by_clock(number: Int, times: Str, until: Str = "19:00") -> Day {
+  var day = Day.generate(number)
+  while clock_time(day.tick) != until { day.step(holds_by_clock(day, times)) }
   day
 }
 

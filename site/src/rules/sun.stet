@@ -13,10 +13,17 @@ pub const sunset = 12 * ticks_per_hour
 
 pub type Tick = Int where 0 <= it <= sunset
 
-pub fn clock_time(tick: Tick) -> Text {
-  minutes = tick / ticks_per_minute
-  "{first_hour + minutes / 60}:{(minutes % 60).zero_pad(2)}"
+// A time as the clock shows it, counted from 7:00.
+pub const last_minute = sunset / ticks_per_minute
+pub type Minute = Int where 0 <= it <= last_minute
+
+pub fn minute_at(tick: Tick) -> Minute { tick / ticks_per_minute }
+
+pub fn minute_text(minute: Minute) -> Text {
+  "{first_hour + minute / 60}:{(minute % 60).zero_pad(2)}"
 }
+
+pub fn clock_time(tick: Tick) -> Text { minute_text(minute_at(tick)) }
 
 // A slant says how far downwind a line to the sun runs while it climbs by this much.
 pub const slant_scale = 10_000

@@ -17,5 +17,11 @@ pub fn Village.downwind(self, hills: Int) -> Village {
   Village.all[(Int(self) + hills).floor_mod(village_count)]
 }
 
+pub fn Village.hills_to(self, other: Village) -> Int {
+  claim 0 <= result < village_count and @downwind(result) == other
+
+  (Int(other) - Int(self)).floor_mod(village_count)
+}
+
 expect Village.all.size == village_count
 expect Village.evenstar.downwind(3) == :bellcombe
