@@ -81,7 +81,7 @@ test "after a single hop, the postcard accounts for every letter, and fits a sma
   set_time_limit(5m)
   var session = Session(1)
   session.shrink()
-  session.tab.store(:local, "scores", `{"best_by_day":[[1,{"delivered":2,"last_delivery":900}]]}`)
+  session.tab.store(:local, "scores", `{"best_by_day":[[1,{"delivered":4,"last_delivery":900}]]}`)
   session.play_until(:patient, day => day.anchored_at() == :bellcombe)
   wait(3m)
   tab = session.tab
@@ -96,7 +96,7 @@ test "after a single hop, the postcard accounts for every letter, and fits a sma
   expect tab.count(css("li"), showing: "Left at") == 12
   expect not tab.overflows_horizontally(css(".evening"))
 
-  expect tab.texts(css(".best")) == ["Your best on this day: 2 letters by 8:30"]
+  expect tab.texts(css(".best")) == ["Your best on this day: 4 letters by 8:30"]
   tab.click("Copy my result")
   copied = tab.copied() else ""
   expect copied.starts_with("I delivered 1 letter by 7:47 on day 1 of Mail by Sunshine. http")

@@ -7,7 +7,7 @@ import ./balloon {
 import ./clouds { Layer }
 import ./land { is_between_flags, meter }
 import ./logbook { Logbook, cold_landings, deliveries }
-import ./mail { Letter, Mail, is_due_from }
+import ./mail { Letter, Mail, is_due_from, worth }
 import ./sun { Tick, sunset, ticks_per_second }
 import ./village { Village, home }
 import ./world { World }
@@ -159,6 +159,23 @@ pub fn Day.step(edit self, is_holding: Bool) {
     } else {
       @mail.letters[i].due == was.due
     }
+  }
+
+  // A letter scores once, as it's delivered: 3 if it's express and the clock isn't past its due
+  // minute, and otherwise 1. So no point that's been earned is ever taken away.
+  claim every i, was in old @mail.letters {
+    worth(@mail.letters[i]) == if was.is_delivered() or not @mail.letters[i].is_delivered() {
+      worth(was)
+    } else if was.is_express and was.due is some(due) and @tick / 10 <= due {
+      3
+    } else {
+      1
+    }
+  }
+
+  // No letter is already late when it's collected, or due after the day has ended.
+  claim every i, was in old @mail.letters {
+    if was.due is none and @mail.letters[i].due is some(due) { @tick <= 10 * due <= sunset }
   }
 
   // A letter leaves the bag only by being delivered, and is marked with that village and time.

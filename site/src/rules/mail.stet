@@ -19,6 +19,17 @@ pub fn Letter.is_delivered(self) -> Bool { @stage is :delivered(_, _) }
 // How long an express letter may take, from when it's collected.
 pub fn Letter.hours_allowed(self) -> Int { @from.hills_to(@to) }
 
+// It's on time all through its due minute.
+pub fn Letter.came_on_time(self) -> Bool {
+  @stage is :delivered(_, tick) and @due is some(due) and minute_at(tick) <= due
+}
+
+// This is what a letter scores in every claim.
+pub spec fn worth(letter: Letter) -> Int {
+  :delivered(_, tick) = letter.stage else return 0
+  if letter.is_express and letter.due is some(due) and tick < 10 * (due + 1) { 3 } else { 1 }
+}
+
 // This is what a letter's due time is in every claim. A minute is 10 ticks, and 720 is 19:00.
 pub spec fn is_due_from(letter: Letter, collected: Tick) -> Bool {
   due = letter.due else return not letter.is_express

@@ -1,4 +1,5 @@
 import random
+import ./calendar { Score }
 import ./sun { minute_text }
 
 test "a letter has to be collected first, is carried past other villages, and is delivered once" {
@@ -22,7 +23,7 @@ test "ten hops with no miss deliver all 18 letters" (seed: u32) {
   expect mail.letters.all(letter => letter.from != letter.to)
   expect Set.of(mail.letters.map(letter => copy letter.contents)).size == 18
   for hop in 0..=10 { mail.call_at(home.downwind(hop), hop) }
-  expect mail.is_all_delivered() and mail.delivered_count() == 18
+  expect mail.is_all_delivered() and mail.delivered_count() == 18 and Score(mail).points() == 24
 }
 
 test "a near, a middle and a far letter are express, and their senders move a hill a day" (
@@ -56,4 +57,11 @@ test "a letter is due five hours after its minute if it has five hills to go, or
     (7200, "19:00"),
   )
   expect reminder_collected_at(tick).letters[0].due.map(minute => minute_text(minute)) == due
+}
+
+test "an express letter scores nothing in the bag, and can be on time at the moment of sunset" {
+  var mail = reminder_collected_at(4430)
+  expect Score(mail).points() == 0
+  mail.call_at(:dovecote, 7200)
+  expect Score(mail).points() == 3
 }
