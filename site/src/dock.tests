@@ -12,6 +12,7 @@ test "the instruments follow a hop from Applegarth to Bellcombe" {
   expect tab.texts(css(".mailbag li")) == ["A 0", "B 1", "C 1", "D 0", "E 1", "F 0"]
   expect tab.texts(css(".mailbag .next")) == ["B 1"] and tab.count(css(".waiting")) == 5
   expect tab.texts(css(".delivered")) == ["0 of 18"]
+  expect tab.texts(css(".points")) == ["0 points"]
 
   session.play_until(:patient, day => day.anchored_at() == :bellcombe)
   expect tab.has_text(css(".advice"), "Anchored at Bellcombe.")
@@ -27,6 +28,7 @@ test "the instruments follow a hop from Applegarth to Bellcombe" {
   wait(1s)
   expect tab.has_text(css(".advice"), "Anchored at Bellcombe.")
   expect tab.texts(css(".delivered")) == ["1 of 18"] and tab.count(css(".toast")) == 1
+  expect tab.texts(css(".points")) == ["3 points"]
 }
 
 test "the gauge shows the warmth, what it takes to float, and whether the sun is out" {

@@ -5,6 +5,7 @@ import ./rules/sun { clock_time }
 
 with test_tabs
 
+// The patient pilot is late with the library reminder, which is due at 15:26.
 test "a perfect round is the day’s best, though the player leaves before the sun is down" {
   set_time_limit(5m)
   var session = Session(1)
@@ -18,7 +19,7 @@ test "a perfect round is the day’s best, though the player leaves before the s
   tab.key_down("space")
   wait(181s)
   finish = clock_time(Score(session.day.mail).last_delivery)
-  expect tab.texts(css(".best")) == ["Your best on this day: 18 letters by {finish}"]
+  expect tab.texts(css(".best")) == ["Your best on this day: 22 points with 18 letters by {finish}"]
 }
 
 fn saved_best(tab: BrowserTab) -> Score? {
@@ -64,7 +65,25 @@ test "a failed save leaves the game clear, and is mentioned at sunset unless a l
 
   tab.set_storage_full(stays_full)
   wait(3m)
-  expect tab.is_visible("Your best on this day: 1 letter by 7:47")
+  expect tab.is_visible("Your best on this day: 3 points with 1 letter by 7:47")
   expect tab.is_visible("This browser wouldn’t save it.") == stays_full
   expect (saved_best(tab) is none) == stays_full
+}
+
+// On day 8, these presses deliver 2 letters for 4 points by 8:30.
+test "a best from before express letters stays until it’s beaten, and other days’ are left alone" {
+  set_time_limit(5m)
+  (old_letters, is_beaten) = each((4, false), (3, true))
+  var session = Session(8)
+  session.shrink()
+  others = `[7,{"delivered":18,"last_delivery":5700}]`
+  saved =
+    `{"best_by_day":[` + others + `,[8,{"last_delivery":7000,"delivered":` + "{old_letters}}]]}"
+  session.tab.store(:local, "scores", saved)
+  session.follow("7:01 7:37 7:45 7:46 7:50 8:30", until: "8:32")
+
+  bests = json.decode<Scores>(session.tab.stored(:local, "scores") else "").best_by_day
+  expect bests.map((day, best) => "{day}: {best.points()} for {best.delivered}")
+    == ["7: 18 for 18", if is_beaten { "8: 4 for 2" } else { "8: 4 for 4" }]
+  expect bests.get(7)?.last_delivery == 5700
 }

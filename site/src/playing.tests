@@ -1,7 +1,7 @@
 // Helpers for playing the page.
 import test_tabs { BrowserTab, open_tab, role, wait }
 import ./rules/day { Day }
-import ./rules/pilots { Pilot }
+import ./rules/pilots { Pilot, holds_by_clock }
 import ./rules/sun { clock_time }
 
 pub fn open_game(address: Str = "/?day=1") -> BrowserTab {
@@ -29,6 +29,10 @@ pub fn Session.play_until(edit self, pilot: Pilot, is_done: fn(Day) -> Bool) {
 pub fn Session.hold_until(edit self, tick: Int) { @play(_ => true, day => day.tick >= tick) }
 
 pub fn Session.drift_until(edit self, tick: Int) { @play(_ => false, day => day.tick >= tick) }
+
+pub fn Session.follow(edit self, times: Str, until: Str = "19:00") {
+  @play(day => holds_by_clock(day, times), day => clock_time(day.tick) == until)
+}
 
 // The player decides once a frame, which is every ten ticks.
 pub fn Session.play(edit self, holds: fn(Day) -> Bool, is_done: fn(Day) -> Bool) {

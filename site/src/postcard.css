@@ -30,6 +30,7 @@ h1 {
 }
 
 hgroup p, .best { margin: 0; color: var(--faded-ink) }
+hgroup .points { color: var(--post-red); font: bold 1.35rem var(--font-heading) }
 
 .stamp {
   display: grid;

@@ -17,7 +17,7 @@ table verdict(delivered: Int) -> Str {
 }
 
 pub view Postcard() {
-  live delivered = game.day.mail.delivered_count()
+  live score = Score(game.day.mail)
 
   // The player may still be pressing Space, so the focus doesn't go to a button.
   <div
@@ -30,9 +30,12 @@ pub view Postcard() {
       <header>
         <hgroup>
           <p>"Sunset on day {game.number}"</p>
-          <h1>{verdict(@delivered)}</h1>
+          <h1>{verdict(@score.delivered)}</h1>
+          <p class="points">{@score.points().with_noun("point", "points")}</p>
         </hgroup>
-        <p class="stamp"><b>"{@delivered} of {game.day.mail.letters.size}"</b> " delivered"</p>
+        <p class="stamp">
+          <b>"{@score.delivered} of {game.day.mail.letters.size}"</b> " delivered"
+        </p>
       </header>
       <HopMap/>
       <Choices/>
@@ -43,15 +46,17 @@ pub view Postcard() {
 }
 
 fn describe(score: Score) -> Text {
-  if score.delivered == 0 { return "no letters" }
-  "{score.delivered.with_noun("letter", "letters")} by {clock_time(score.last_delivery)}"
+  points = score.points().with_noun("point", "points")
+  if score.delivered == 0 { return "{points} with no letters" }
+  letters = score.delivered.with_noun("letter", "letters")
+  "{points} with {letters} by {clock_time(score.last_delivery)}"
 }
 
 action copy_result() {
   skip if running
 
   link = "{window.location.origin}{window.location.pathname}?day={game.number}"
-  summary = "I delivered {describe(Score(game.day.mail))} on day {game.number} of Mail by Sunshine."
+  summary = "I scored {describe(Score(game.day.mail))} on day {game.number} of Mail by Sunshine."
   if await Clipboard.write("{summary} {link}") {
     toasts.show("Copied, with a link to the same sky.", kind: :success)
   } else {

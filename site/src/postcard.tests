@@ -87,6 +87,7 @@ test "after a single hop, the postcard accounts for every letter, and fits a sma
   tab = session.tab
   expect tab.texts(css("h1")) == ["A few happy doorsteps"]
   expect tab.texts(css(".stamp")) == ["1 of 18 delivered"]
+  expect tab.texts(css(".points")) == ["3 points"]
 
   // That hop left at tick 60 and arrived at 475, and its warmth ranged from 41,264 to 78,390.
   expect tab.texts(css("tbody tr")) == ["1. Applegarth to Bellcombe 7:06 to 7:47 41â€“78% 0 1"]
@@ -96,10 +97,12 @@ test "after a single hop, the postcard accounts for every letter, and fits a sma
   expect tab.count(css("li"), showing: "Left at") == 12
   expect not tab.overflows_horizontally(css(".evening"))
 
-  expect tab.texts(css(".best")) == ["Your best on this day: 4 letters by 8:30"]
+  expect tab.texts(css(".best")) == ["Your best on this day: 4 points with 4 letters by 8:30"]
   tab.click("Copy my result")
   copied = tab.copied() else ""
-  expect copied.starts_with("I delivered 1 letter by 7:47 on day 1 of Mail by Sunshine. http")
+  expect copied.starts_with(
+    "I scored 3 points with 1 letter by 7:47 on day 1 of Mail by Sunshine. http"
+  )
   expect copied.ends_with("/?day=1")
 }
 
@@ -116,7 +119,7 @@ test "an empty bag hurries the sunset, sets a new best, and leads on to the next
   expect tab.texts(css("h1")) == ["Not a letter left in the bag"]
   hops = session.day.logbook.finished
   finish = clock_time(hops.last()?.arrival?.tick else panic("nothing was delivered"))
-  expect tab.texts(css(".best")) == ["Your best on this day: 18 letters by {finish}"]
+  expect tab.texts(css(".best")) == ["Your best on this day: 22 points with 18 letters by {finish}"]
   expect tab.count(css("tbody tr")) == hops.size
 
   tab.click("Fly the next day")
@@ -134,14 +137,15 @@ test "a best is kept for its own day, after a reload, and beside the other daysâ
   session.play_until(:patient, day => day.anchored_at() == :bellcombe)
   wait(3m)
   tab = session.tab
-  expect tab.texts(css(".best")) == ["Your best on this day: 1 letter by 7:47"]
+  expect tab.texts(css(".best")) == ["Your best on this day: 3 points with 1 letter by 7:47"]
 
   tab.reload()
-  for best in ["1 letter by 7:47", "9 letters by 8:30"] {
+  for best in ["3 points with 1 letter by 7:47", "9 points with 9 letters by 8:30"] {
     tab.key_up("space")
     tab.key_down("space")
     wait(181s)
     expect tab.texts(css(".stamp")) == ["0 of 18 delivered"]
+    expect tab.texts(css(".points")) == ["0 points"]
     expect tab.is_visible("You stayed at anchor all day.")
     expect tab.texts(css(".best")) == ["Your best on this day: {best}"]
     tab.click("Fly the next day")

@@ -27,3 +27,12 @@
 .tally [role="timer"] { min-width: 5ch }
 .tally progress { width: clamp(2rem, 9vw, 7rem); margin-right: 0.3rem }
 .tools { display: flex; gap: 0.4rem; pointer-events: auto }
+.points { margin-left: 0.2rem; color: var(--post-red) }
+
+/* On a phone, the daylight goes under the clock to make room for the points. */
+@media (width < 28rem) {
+  .top-bar { inset-inline: 0.3rem }
+  .tools { gap: 0.2rem }
+  .tally { position: relative; gap: 0.2rem; padding: 0 0.6rem; font-size: 0.75rem }
+  .tally progress { position: absolute; bottom: 0.3rem; width: 4.5ch; height: 0.2rem }
+}

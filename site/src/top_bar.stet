@@ -1,6 +1,7 @@
 // The time and the score, and the buttons that aren't the anchor.
 import icons { Icon }
 import ./game
+import ./rules/calendar { Score }
 import ./rules/sun { clock_time, sunset }
 import ./sound
 
@@ -29,6 +30,7 @@ view Tool(label: Str, children: view(), ...button) {
 view Tally() {
   live time = clock_time(game.day.tick)
   live daylight_percent = (sunset - game.day.tick) * 100 / sunset
+  live points = Score(game.day.mail).points()
 
   <p class="tally">
     <span role="timer">{@time}</span>
@@ -38,5 +40,6 @@ view Tally() {
     <span class="delivered">
       "{game.day.mail.delivered_count()} of {game.day.mail.letters.size}"
     </span>
+    <span class="points">{@points.with_noun("point", "points")}</span>
   </p>
 }
