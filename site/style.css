@@ -10,6 +10,7 @@
   --faded-ink: #675f58;
   --post-red: #b8402f;
   --post-blue: #2f5590;
+  --express-gold: #ffd84d;
 
   /* The map paints with the same scale, in paint/color.stet. */
   --warmth-scale: linear-gradient(to right, #24358c, #3f8fd6 45%, #f0b429 62%, #e8622a 80%, #a8122e);

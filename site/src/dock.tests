@@ -16,7 +16,8 @@ test "the instruments follow a hop from Applegarth to Bellcombe" {
 
   session.play_until(:patient, day => day.anchored_at() == :bellcombe)
   expect tab.has_text(css(".advice"), "Anchored at Bellcombe.")
-  expect tab.texts(css(".toast")) == ["Delivered to Bellcombe: advice about bees."]
+  expect tab.texts(css(".toast"))
+    == ["Delivered to Bellcombe: advice about bees (express, on time)."]
   expect tab.texts(css(".mailbag li")) == ["A 0", "B 0", "C 2", "D 0", "E 2", "F 1"]
   expect tab.texts(css(".mailbag .next")) == ["C 2"] and tab.count(css(".waiting")) == 4
   expect tab.texts(css(".delivered")) == ["1 of 18"]

@@ -7,6 +7,7 @@ import widgets/toasts
 import ./rules/calendar { DayNumber, Score }
 import ./rules/day { Day }
 import ./rules/logbook { Arrival }
+import ./rules/mail { Letter }
 import ./rules/sun { ticks_per_second }
 import ./sound
 
@@ -98,11 +99,17 @@ fn advance() {
 
 fn announce(arrival: Arrival) {
   Arrival { village, tick, .. } = arrival
-  letters = @day.mail.letters.filter(letter => letter.stage == :delivered(village, tick))
+  letters = @day.mail.delivered_at(village, tick)
   if letters.is_empty() { return }
   sound.play_delivery(letters.size)
-  contents = letters.map(letter => letter.contents.lower_ascii()).join(", ")
+  contents = letters.map(letter => mention(letter)).join(", ")
   toasts.show("Delivered to {village.title}: {contents}.", kind: :success)
+}
+
+fn mention(letter: Letter) -> Text {
+  contents = letter.contents.lower_ascii()
+  if not letter.is_express { return contents }
+  "{contents} (express, {if letter.came_on_time() { "on time" } else { "late" }})"
 }
 
 task play {

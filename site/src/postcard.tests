@@ -91,8 +91,11 @@ test "after a single hop, the postcard accounts for every letter, and fits a sma
 
   // That hop left at tick 60 and arrived at 475, and its warmth ranged from 41,264 to 78,390.
   expect tab.texts(css("tbody tr")) == ["1. Applegarth to Bellcombe 7:06 to 7:47 41–78% 0 1"]
-  expect tab.texts(css(".pigeonhole:nth-child(2) :is(h3, li)"))
-    == ["For Bellcombe", "Advice about bees Delivered at 7:47", "A lost mitten Left at Four Sails"]
+  expect tab.texts(css(".pigeonhole:nth-child(2) :is(h3, li)")) == [
+    "For Bellcombe",
+    "Advice about bees Express, due at 8:00 Delivered on time at 7:47",
+    "A lost mitten Left at Four Sails",
+  ]
   expect tab.count(css("li"), showing: "Still in the bag") == 5
   expect tab.count(css("li"), showing: "Left at") == 12
   expect not tab.overflows_horizontally(css(".evening"))
@@ -150,4 +153,41 @@ test "a best is kept for its own day, after a reload, and beside the other days�
     expect tab.texts(css(".best")) == ["Your best on this day: {best}"]
     tab.click("Fly the next day")
   }
+}
+
+fn express_letters(tab: BrowserTab) -> List<Text> { tab.texts(css("li:has(.express)")) }
+
+test "a delivery’s message and the postcard say whether an express letter was on time" {
+  set_time_limit(5m)
+  (times, verdict, time, points) =
+    each(("7:12 7:38", "on time", "8:00", "3 points"), ("7:12 7:35", "late", "8:01", "1 point"))
+  var session = Session(1)
+  session.shrink()
+  session.follow(times, until: "8:02")
+  tab = session.tab
+  expect tab.texts(css(".toast"))
+    == ["Delivered to Bellcombe: advice about bees (express, {verdict})."]
+  expect tab.texts(css(".delivered, .points")) == ["1 of 18", points]
+
+  wait(3m)
+  expect tab.texts(css(".points, .stamp")) == [points, "1 of 18 delivered"]
+  expect express_letters(tab) == [
+    "Advice about bees Express, due at 8:00 Delivered {verdict} at {time}",
+    "A library reminder Express Left at Evenstar",
+    "A drawing of a horse Express Left at Castle Crag",
+  ]
+}
+
+test "an express letter that’s still in the bag at sunset has its due time, and scores nothing" {
+  set_time_limit(5m)
+  var session = Session(1)
+  session.shrink()
+  session.play_until(:patient, day => day.anchored_at() == :evenstar)
+  expect session.day.logbook.finished.last()?.arrival.map(it => clock_time(it.tick)) == "10:28"
+  wait(3m)
+  tab = session.tab
+  expect express_letters(tab)[1] == "A library reminder Express, due at 15:28 Still in the bag"
+
+  // The other two came on time.
+  expect tab.texts(css(".points, .stamp")) == ["12 points", "8 of 18 delivered"]
 }

@@ -21,3 +21,7 @@ li {
 
 li.undelivered { border: 1px dashed #b5a888; background: none; color: var(--faded-ink) }
 small { display: block; color: var(--faded-ink) }
+li.on-time { border-color: var(--ink); background: var(--express-gold) }
+li.on-time small { color: var(--ink) }
+.express { color: var(--ink); font-weight: 600 }
+.express :global(svg) { width: 1em; height: 1em; margin-right: 0.15rem; fill: currentColor }

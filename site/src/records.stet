@@ -1,11 +1,12 @@
 // The back of the postcard: what became of each letter, and the log of the hops.
 import fields
+import icons { Icon }
 import extra/data_table
 import ./paint/color { color_of }
 import ./rules/balloon { percent }
 import ./rules/logbook { Hop }
 import ./rules/mail { Letter }
-import ./rules/sun { clock_time }
+import ./rules/sun { clock_time, minute_text }
 import ./rules/village { Village }
 
 pub view Letters(letters: [Letter]) {
@@ -17,8 +18,12 @@ pub view Letters(letters: [Letter]) {
         <ul>
           for letter in letters key letter.contents {
             if letter.to != village { continue }
-            <li class.undelivered={not letter.is_delivered()}>
-              "{letter.contents} " <small>{fate(letter)}</small>
+            <li class.undelivered={not letter.is_delivered()} class.on-time={letter.came_on_time()}>
+              "{letter.contents} "
+              if letter.is_express {
+                <small class="express"><Icon name={icons.zap}/>"{terms(letter)} "</small>
+              }
+              <small>{fate(letter)}</small>
             </li>
           }
         </ul>
@@ -27,10 +32,16 @@ pub view Letters(letters: [Letter]) {
   </div>
 }
 
+fn terms(letter: Letter) -> Text {
+  letter.due.map(due => "Express, due at {minute_text(due)}") else "Express"
+}
+
 fn fate(letter: Letter) -> Text {
   match letter.stage {
     :waiting => "Left at {letter.from.title}"
     :carried => "Still in the bag"
+    :delivered(_, tick) if letter.came_on_time() => "Delivered on time at {clock_time(tick)}"
+    :delivered(_, tick) if letter.is_express => "Delivered late at {clock_time(tick)}"
     :delivered(_, tick) => "Delivered at {clock_time(tick)}"
   }
 }

@@ -228,3 +228,10 @@ test "a browser with no audio plays on in silence"
   catch_bellcombe(edit session)
   expect session.tab.texts(css(".delivered")) == ["1 of 18"] and Phone.heard() == []
 }
+
+test "an express letter has one note, whether it’s on time or late" {
+  var session = Session(1)
+  session.shrink()
+  session.follow(each("7:12 7:38", "7:12 7:35"), until: "8:10")
+  expect pitches() == [low_note, letter_notes[0]]
+}

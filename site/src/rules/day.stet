@@ -164,13 +164,14 @@ pub fn Day.step(edit self, is_holding: Bool) {
   // A letter scores once, as it's delivered: 3 if it's express and the clock isn't past its due
   // minute, and otherwise 1. So no point that's been earned is ever taken away.
   claim every i, was in old @mail.letters {
-    worth(@mail.letters[i]) == if was.is_delivered() or not @mail.letters[i].is_delivered() {
-      worth(was)
-    } else if was.is_express and was.due is some(due) and @tick / 10 <= due {
-      3
-    } else {
-      1
-    }
+    worth(@mail.letters[i])
+      == if was.is_delivered() or not @mail.letters[i].is_delivered() {
+        worth(was)
+      } else if was.is_express and was.due is some(due) and @tick / 10 <= due {
+        3
+      } else {
+        1
+      }
   }
 
   // No letter is already late when it's collected, or due after the day has ended.

@@ -96,6 +96,10 @@ pub fn Mail.waiting_at(self, village: Village) -> Int {
   @letters.count(letter => letter.stage == :waiting and letter.from == village)
 }
 
+pub fn Mail.delivered_at(self, village: Village, tick: Tick) -> List<Letter> {
+  @letters.filter(letter => letter.stage == :delivered(village, tick))
+}
+
 pub fn Mail.delivered_count(self) -> Int { @letters.count(letter => letter.is_delivered()) }
 
 pub fn Mail.is_all_delivered(self) -> Bool { @letters.all(letter => letter.is_delivered()) }
