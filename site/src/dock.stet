@@ -65,8 +65,8 @@ view Mailbag() {
 }
 
 view Pouch(village: Village, is_next: Bool) {
-  live carried = game.day.mail.carried_for(village)
-  live waiting = game.day.mail.waiting_at(village)
+  live carried = game.day.mail.carried_for(village).size
+  live waiting = game.day.mail.waiting_at(village).size
 
   <li
     tabindex="0"

@@ -64,6 +64,8 @@ figcaption {
 
 figcaption > span { display: flex; align-items: center; gap: 0.4rem }
 .warmth-key { width: 8rem; height: 0.4rem; border-radius: 0.2rem; background: var(--warmth-scale) }
+.bolt { display: flex; padding: 0 0.3rem; background: var(--express-gold); color: var(--ink) }
+.bolt :global(svg) { fill: currentColor }
 .cross { color: var(--post-red) }
 
 @media (width < 56rem) {

@@ -96,6 +96,7 @@ view HopMap() {
     <figcaption>
       <span>"Cold" <span class="warmth-key"></span> "Warm"</span>
       <span><Icon name={icons.mail}/>"A letter delivered"</span>
+      <span><b class="bolt"><Icon name={icons.zap}/></b>"Express, and on time"</span>
       <span><b class="cross">"✕"</b>"Came down cold"</span>
     </figcaption>
   </figure>

@@ -37,12 +37,16 @@ test "the map shows where the balloon went, how warm it was, and what it deliver
   for hop in hops {
     for point in hop.collapses { expect has_cross(tab, point) }
 
-    // An envelope is white, and the hill beyond the last one is green.
+    // An envelope is white, or gold if it came on time, and the hill beyond the last one is green.
     arrival = hop.arrival else panic("a finished hop has an arrival")
     middle = hop.end().x / lap_length * lap_length + day.world.land.summit(arrival.village).x
+    letters = day.mail.delivered_at(arrival.village, arrival.tick)
     for place in 0..=arrival.delivered {
-      x = middle + (2 * place + 1 - arrival.delivered) * 33 * meter
-      expect (map_color(tab, Point { x, y: 157 * meter }).b > 200) == (place < arrival.delivered)
+      x = middle + ((2 * place + 1 - arrival.delivered) * 33 + 12) * meter
+      color = map_color(tab, Point { x, y: 157 * meter })
+      is_gold = letters.get(place)?.came_on_time() else false
+      expect (color.b > 200) == (place < arrival.delivered and not is_gold)
+      expect (color.r > 240 and color.b < 100) == is_gold
     }
   }
 
@@ -171,6 +175,15 @@ test "a delivery’s message and the postcard say whether an express letter was 
 
   wait(3m)
   expect tab.texts(css(".points, .stamp")) == [points, "1 of 18 delivered"]
+
+  // The map's envelope is gold, with a dark bolt across it, only if it came on time.
+  tab.resize(1280, 800)
+  wait(1s)
+  x = session.day.world.land.summit(:bellcombe).x
+  paper = map_color(tab, Point { x: x + 16 * meter, y: 158 * meter })
+  bolt = map_color(tab, Point { x, y: 171 * meter })
+  expect paper.r > 240
+    and (paper.b < 100, bolt.r < 90) == (verdict == "on time", verdict == "on time")
   expect express_letters(tab) == [
     "Advice about bees Express, due at 8:00 Delivered {verdict} at {time}",
     "A library reminder Express Left at Evenstar",

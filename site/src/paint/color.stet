@@ -37,6 +37,8 @@ pub table color_of(village: Village) -> Literal {
   :four_sails  => "#b53a7d"
 }
 
+pub const ink = "#2b2838"
+
 // The gauge and the map's key show the same scale, as --warmth-scale in style.css.
 pub fn warmth_color(warmth: Warmth) -> Color {
   colors = [0x24358c, 0x3f8fd6, 0xf0b429, 0xe8622a, 0xa8122e]

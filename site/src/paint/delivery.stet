@@ -17,15 +17,15 @@ pub fn paint(frame: Frame, day: Day) {
   across = meters(summit.x - start.x) + landmark_offset
   elapsed = frame.seconds() - F64(arrival.tick) / F64(ticks_per_second)
   pen = frame.pen
-  for letter in 0..arrival.delivered {
-    progress = (elapsed - 0.15 * F64(letter)) / flight_seconds
+  for index, letter in day.mail.delivered_at(arrival.village, arrival.tick) {
+    progress = (elapsed - 0.15 * F64(index)) / flight_seconds
     if not (0.0 < progress < 1.0) { continue }
     arc = (progress * pi).sin()
     height = meters(start.y) + meters(summit.y - start.y) * progress + 110.0 * arc
     pen.save()
     pen.translate(meters(start.x) + across * progress + 50.0 * arc, -height)
-    pen.rotate(0.5 * (progress * 9.0 + F64(letter)).sin())
-    paint_letter(pen, color_of(arrival.village), 0.0, 0.0, 6.0 + 11.0 * arc)
+    pen.rotate(0.5 * (progress * 9.0 + F64(index)).sin())
+    paint_letter(pen, color_of(arrival.village), 0.0, 0.0, 6.0 + 11.0 * arc, letter.is_express)
     pen.restore()
   }
 }

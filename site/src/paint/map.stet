@@ -7,14 +7,12 @@ import ../rules/sun { clock_time }
 import ../rules/village { Village }
 import ./brush { Pen, box, disc, fade, line, outline, serif }
 import ./camera { Camera, meters }
-import ./color { color_of, warmth_color }
+import ./color { color_of, ink, warmth_color }
 import ./guides { paint_cross }
 import ./villages { paint_letter }
 
 pub const panels_per_lap = 3
 pub const panel_length = lap_length / panels_per_lap
-
-const ink = "#2b2838"
 
 pub fn paint_panel(canvas: HTMLCanvasElement, day: Day, panel: Int) {
   pen = brush.prepare(canvas) else return
@@ -34,7 +32,7 @@ pub fn paint_panel(canvas: HTMLCanvasElement, day: Day, panel: Int) {
   for index, hop in hops {
     paint_number(pen, hop, index + 1)
     for point in hop.collapses { paint_cross(pen, meters(point.x), -meters(point.y), 19.0) }
-    paint_arrival(pen, hop, day.world.land)
+    paint_arrival(pen, hop, day)
   }
 
   paint_balloon(pen, meters(day.balloon.basket.x), -meters(day.balloon.basket.y))
@@ -76,18 +74,19 @@ fn paint_number(pen: Pen, hop: Hop, number: Int) {
   write(pen, "{number}", ink, "bold 50px", x, -meters(middle.y) - 58.0)
 }
 
-// The letters that a hop delivered, and the time, are shown inside the hill where it ended.
-fn paint_arrival(pen: Pen, hop: Hop, ground: Land) {
+// The letters that a hop delivered, and the time, are shown inside the hill where it ended. An
+// express letter keeps its bolt only if it came on time.
+fn paint_arrival(pen: Pen, hop: Hop, day: Day) {
   arrival = hop.arrival else return
-  summit = ground.summit_on_lap(arrival.village, hop.end().x)
+  summit = day.world.land.summit_on_lap(arrival.village, hop.end().x)
   x = meters(summit.x)
   color = color_of(arrival.village)
   disc(pen, color, meters(hop.end().x), -meters(summit.y), 13.0)
   line(pen, color, 5.0, [hop.end().y, summit.y].map(y => (meters(hop.end().x), -meters(y))))
   write(pen, clock_time(arrival.tick), ink, "46px", x, -106.0)
-  for letter in 0..arrival.delivered {
-    offset = F64(letter) - F64(arrival.delivered - 1) / 2.0
-    paint_letter(pen, color, x + 66.0 * offset, -168.0, 28.0)
+  for index, letter in day.mail.delivered_at(arrival.village, arrival.tick) {
+    offset = F64(index) - F64(arrival.delivered - 1) / 2.0
+    paint_letter(pen, color, x + 66.0 * offset, -168.0, 28.0, letter.came_on_time())
   }
 }
 

@@ -51,12 +51,17 @@ test "the balloon, its forecast and a village's letters are painted where they b
   Session { tab, day, .. } = paused_at(200)
   envelope = day.balloon.envelope()
   bellcombe = day.world.land.summit(:bellcombe)
-  [cloth, letter, beside] = colors_at(tab, day, [
+  [cloth, bolt, letter, beside] = colors_at(tab, day, [
     Point { x: envelope.x - 18 * meter, y: envelope.y + 15 * meter },
     Point { x: bellcombe.x, y: bellcombe.y - 65 * meter },
+    Point { x: bellcombe.x - 8 * meter, y: bellcombe.y - 64 * meter },
     Point { x: bellcombe.x + 22 * meter, y: bellcombe.y - 65 * meter },
   ]) else panic("each point has a color")
-  expect max(cloth.r, cloth.b) < 80 and letter.b > 200 and beside.b < 150
+  expect max(cloth.r, cloth.b) < 80
+
+  // That letter is express, so it's gold with a dark bolt.
+  expect max(bolt.r, bolt.b) < 80 and letter.r > 240 and letter.b < 100
+  expect beside.r < 200 and beside.b < 150
 
   marks = forecast.marks(day)[4..]
   for index, color in colors_at(tab, day, marks.map(mark => mark.at)) {

@@ -2,14 +2,23 @@
 import browser
 import ../rules/day { Day }
 import ../rules/land { Land, hilltop_reach }
+import ../rules/mail { Letter }
 import ../rules/village { Village }
 import ./brush { Frame, Pen, box, line, polygon, serif }
 import ./buildings { paint_cottage, paint_landmark }
 import ./camera { meters, sign_reach }
-import ./color { color_of }
+import ./color { color_of, ink }
 
 // A landmark stands downwind of its summit, since the balloon usually moors at the other end.
 pub const landmark_offset = 48.0
+
+// The waiting letters are shown this far above a summit, which clears the tallest landmark.
+const rooftops = 104.0
+const board_color = "#85603a"
+
+// The page has the same gold, as --express-gold in style.css.
+const express_gold = "#ffd84d"
+const bolt = [(0.3, -1.0), (-0.55, 0.1), (-0.1, 0.1), (-0.3, 0.65), (0.55, -0.3), (0.12, -0.3)]
 
 pub fn paint(frame: Frame, ground: Land) {
   at_each_summit(frame, ground, 200.0, (village, _) => {
@@ -23,9 +32,12 @@ pub fn paint_signs(frame: Frame, day: Day) {
 
   // A sign may have moved by as much as it reaches.
   at_each_summit(frame, day.world.land, 2.0 * sign_reach * camera.sign_unit, (village, x) => {
-    frame.pen.translate(camera.sign_middle(x) - x, 17)
-    frame.pen.scale(camera.sign_unit, camera.sign_unit)
-    paint_sign(frame.pen, village, day.mail.carried_for(village))
+    (pen, unit, shift) = (frame.pen, camera.sign_unit, camera.sign_middle(x) - x)
+    pen.translate(shift, 17)
+    pen.scale(unit, unit)
+    paint_sign(pen, village, day.mail.carried_for(village))
+    pen.translate(0, -(17.0 + rooftops) / unit)
+    paint_waiting(pen, day.mail.waiting_at(village), -shift / unit)
   })
 }
 
@@ -62,7 +74,7 @@ fn paint_green(frame: Frame, village: Village) {
 }
 
 // Under a village's name is an envelope for each letter that the balloon is bringing it.
-fn paint_sign(pen: Pen, village: Village, letters: Int) {
+fn paint_sign(pen: Pen, village: Village, letters: [Letter]) {
   pen.font = "italic bold 22px {serif}"
   pen.text_align = :center
   pen.text_baseline = :middle
@@ -72,16 +84,40 @@ fn paint_sign(pen: Pen, village: Village, letters: Int) {
   box(pen, color_of(village), -width / 2.0, 0.0, width, 34.0, rounding: 17.0)
   pen.fill_style = "white"
   pen.fill_text(village.title, 0, 17)
-  for letter in 0..letters {
-    paint_letter(pen, color_of(village), 31.0 * (F64(letter) - F64(letters - 1) / 2.0), 52.0, 13.0)
+  paint_row(pen, letters, 52.0)
+}
+
+// The letters that wait in a village are on a board over its roofs, which points down at them.
+fn paint_waiting(pen: Pen, letters: [Letter], village_x: F64) {
+  if letters.is_empty() { return }
+  foot = village_x.clamp(-36.0, 36.0)
+  polygon(pen, board_color, [(foot - 8.0, -6.0), (foot, 3.0), (foot + 8.0, -6.0)])
+  box(pen, board_color, -51.0, -50.0, 102.0, 46.0, rounding: 6.0)
+  pen.font = "italic bold 17px {serif}"
+  pen.fill_style = "white"
+  pen.fill_text("To collect", 0, -40, 94)
+  paint_row(pen, letters, -17.0)
+}
+
+fn paint_row(pen: Pen, letters: [Letter], y: F64) {
+  for index, letter in letters {
+    x = 31.0 * (F64(index) - F64(letters.size - 1) / 2.0)
+    paint_letter(pen, color_of(letter.to), x, y, 13.0, letter.is_express)
   }
 }
 
-pub fn paint_letter(pen: Pen, color: Str, x: F64, y: F64, half_width: F64) {
+// An express envelope is gold, and has a bolt of lightning in place of its flap.
+pub fn paint_letter(pen: Pen, color: Str, x: F64, y: F64, half_width: F64, is_express: Bool) {
   (left, right) = (x - half_width, x + half_width)
   (top, bottom) = (y - 0.68 * half_width, y + 0.68 * half_width)
   corners = [(left, top), (left, bottom), (right, bottom), (right, top), (left, top)]
-  polygon(pen, "#fffcf2", corners)
+  polygon(pen, if is_express { express_gold } else { "#fffcf2" }, corners)
   line(pen, color, half_width / 7.0, corners)
-  line(pen, color, half_width / 7.0, [(left, top), (x, y + 0.15 * half_width), (right, top)])
+  if is_express {
+    points = bolt.map(((across, down)) => (x + across * half_width, y + down * half_width))
+    line(pen, express_gold, half_width / 5.0, points + [points[0]])
+    polygon(pen, ink, points)
+  } else {
+    line(pen, color, half_width / 7.0, [(left, top), (x, y + 0.15 * half_width), (right, top)])
+  }
 }

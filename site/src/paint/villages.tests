@@ -54,16 +54,38 @@ fn Picture.name_width(self, village: Village, summit: Point) -> F64 {
   F64(last - first) / @sign_scale()
 }
 
-// Only a whole envelope has this much paper in a row.
-fn Picture.envelopes(self, summit: Point) -> Int {
-  var count = 0, run = 0
-  columns = @sign_columns(summit, 57.5, Color(0xfffcf2))
-  for column in columns {
-    run = if columns.has(column - 1) { run + 1 } else { 1 }
-    if run == (20.0 * @sign_scale()).to_int_clamped() { count += 1 }
+type Envelope = plain | express
+
+// The envelopes in the row whose middle is `down` units below the top of a summit's sign. Only a
+// whole one has this much paper from side to side, and an express one needs its dark bolt too.
+fn Picture.row(self, summit: Point, down: F64) -> List<Envelope> {
+  (top, scale) = (@pixel_of(Point { ..summit, y: summit.y - 17 * meter }).1, @sign_scale())
+  width = (20.0 * scale).to_int_clamped()
+  paper = @sign_columns(summit, down + 5.5, Color(0xfffcf2))
+  gold = @sign_columns(summit, down + 5.5, Color(0xffd84d))
+  var found = List<Envelope>(), next = 0
+  for left in (paper + gold).sorted() {
+    if left < next { continue }
+    middle = (F64(left) + 12.0 * scale, top + (down - 1.0) * scale)
+    if paper.count(column => left <= column < left + width) == width {
+      found.push(:plain)
+    } else if gold.has(left + width - 1) and @has_color(middle, Color(0x2b2838), 40.0) {
+      found.push(:express)
+    } else {
+      continue
+    }
+
+    next = left + (27.0 * scale).to_int_clamped()
   }
 
-  count
+  found
+}
+
+fn Picture.brought(self, summit: Point) -> List<Envelope> { @row(summit, 52.0) }
+
+// The board stands 104 m above the summit.
+fn Picture.waiting(self, summit: Point) -> List<Envelope> {
+  @row(Point { ..summit, y: summit.y + 121 * meter }, -17.0)
 }
 
 // A cloud's shadow may lie over the hilltop, so its color can be some way off.
@@ -76,7 +98,7 @@ fn expect_shown(session: Session, size: (Int, Int), next: Village, summit: Point
   }
 
   expect whole_name > 100.0 and (picture.name_width(next, summit) - whole_name).abs() < 4.0
-  expect picture.envelopes(summit) == envelopes
+  expect picture.brought(summit).size == envelopes
   envelope = session.day.balloon.envelope()
   for side in [-26, 26] {
     cloth = Point { x: envelope.x + side * meter, y: envelope.y + 6 * meter }
@@ -152,11 +174,32 @@ test "a short window keeps the next hilltop in sight, between the toast and the 
   summit = session.day.world.land.summit_on_lap(:applegarth, lap_length)
   for (width, height) in [(320, 320), (360, 360), (320, 420), (320, 480), (568, 240), (900, 200)] {
     picture = Picture(session, width, height)
-    expect picture.envelopes(summit) == 3 and picture.height <= F64(height)
+    expect picture.brought(summit).size == 3 and picture.height <= F64(height)
     basket = session.day.balloon.basket
     crown = picture.pixel_of(Point { ..basket, y: basket.y + 106 * meter })
     for cover in session.tab.bounding_boxes(css(".toast, .tally")) {
       expect cover.y + cover.height < crown.1
     }
   }
+}
+
+// On day 8, Bellcombe's near letter is express, and Applegarth has written nothing to Castle Crag.
+test "the letters that wait are over a village until they’re collected, and express ones differ" {
+  set_time_limit(5m)
+  (width, height) = each((1280, 800), (320, 320))
+  var session = Session(8)
+  session.shrink()
+  bellcombe = session.day.world.land.summit(:bellcombe)
+  castle_crag = session.day.world.land.summit(:castle_crag)
+  before = Picture(session, width, height)
+  expect before.waiting(bellcombe) == [:express, :plain, :plain]
+  expect before.brought(bellcombe) == [:plain]
+
+  // Taking the picture took a minute.
+  for _ in 0..10 { session.day.step(true) }
+  session.follow("7:01 7:37", until: "7:50")
+  after = Picture(session, width, height)
+  expect after.waiting(bellcombe) == [] and after.brought(bellcombe) == []
+  expect after.waiting(castle_crag) == [:plain, :plain, :plain]
+  expect after.brought(castle_crag) == [:express]
 }

@@ -11,14 +11,14 @@ fn play(edit day: Day, ticks: Int, is_holding: Bool) {
 test "the day starts at anchor in Applegarth, with that village's letters aboard" {
   day = Day.generate(1)
   expect day.anchored_at() == :applegarth and day.logbook.hops().is_empty()
-  expect Village.all.map(village => day.mail.waiting_at(village)) == [0, 3, 3, 3, 3, 3]
+  expect Village.all.map(village => day.mail.waiting_at(village).size) == [0, 3, 3, 3, 3, 3]
 }
 
 test "flying over a village delivers nothing, and the hop is still under way at sunset" {
   var day = Day(plain(), Mail([Letter { contents: "A key", from: :applegarth, to: :bellcombe }]))
   play(edit day, sunset + 10, false)
   expect day.is_over() and day.balloon.basket.x > 2 * lap_length
-  expect day.mail.carried_for(:bellcombe) == 1
+  expect day.mail.carried_for(:bellcombe).size == 1
   expect day.logbook.hops().map(hop => hop.arrival) == [none]
 }
 

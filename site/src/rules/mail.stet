@@ -88,12 +88,12 @@ fn Letter.collect(edit self, tick: Tick) {
   }
 }
 
-pub fn Mail.carried_for(self, village: Village) -> Int {
-  @letters.count(letter => letter.stage == :carried and letter.to == village)
+pub fn Mail.carried_for(self, village: Village) -> List<Letter> {
+  @letters.filter(letter => letter.stage == :carried and letter.to == village)
 }
 
-pub fn Mail.waiting_at(self, village: Village) -> Int {
-  @letters.count(letter => letter.stage == :waiting and letter.from == village)
+pub fn Mail.waiting_at(self, village: Village) -> List<Letter> {
+  @letters.filter(letter => letter.stage == :waiting and letter.from == village)
 }
 
 pub fn Mail.delivered_at(self, village: Village, tick: Tick) -> List<Letter> {

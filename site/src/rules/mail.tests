@@ -5,10 +5,10 @@ import ./sun { minute_text }
 test "a letter has to be collected first, is carried past other villages, and is delivered once" {
   var mail = Mail([Letter { contents: "A key", from: :bellcombe, to: :dovecote }])
   mail.call_at(:dovecote, 1)
-  expect mail.waiting_at(:bellcombe) == 1 and mail.carried_for(:dovecote) == 0
+  expect mail.waiting_at(:bellcombe).size == 1 and mail.carried_for(:dovecote).size == 0
   mail.call_at(:bellcombe, 2)
   mail.call_at(:castle_crag, 3)
-  expect mail.waiting_at(:bellcombe) == 0 and mail.carried_for(:dovecote) == 1
+  expect mail.waiting_at(:bellcombe).size == 0 and mail.carried_for(:dovecote).size == 1
   expect mail.delivered_count() == 0
   for village in [Village.dovecote, :bellcombe, :dovecote] {
     mail.call_at(village, 4 + mail.delivered_count())
