@@ -153,7 +153,16 @@ test "Tab brings up every tooltip on the page, whether or not the day is under w
 }
 
 test "the controls fit a phone either way up, half of its screen, and a tablet" {
-  (width, height) = each((320, 568), (667, 375), (320, 320), (320, 417), (768, 1024))
+  (width, height) = each(
+    (320, 568),
+    (667, 375),
+    (320, 320),
+    (320, 417),
+    (768, 1024),
+    (568, 320),
+    (480, 320),
+    (330, 320),
+  )
   tab = open_game()
   tab.resize(width, height)
   tab.key_down("space")
@@ -163,6 +172,9 @@ test "the controls fit a phone either way up, half of its screen, and a tablet" 
     expect part.y + part.height <= F64(height)
     expect not parts[..index].any(other => other.overlaps(part))
   }
+
+  pouches = tab.bounding_boxes(css(".mailbag li"))
+  expect pouches.count(it => it.width >= 28.0 and it.x + it.width <= F64(width)) == 6
 }
 
 // The camera's claims and tests are about such a sky.

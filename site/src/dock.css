@@ -25,12 +25,15 @@ p { margin: 0 }
   justify-self: center;
   width: 16rem;
   height: 3rem;
+  padding: 0 0.6rem;
   border: 0;
   border-radius: 2rem;
   background: var(--post-red);
   box-shadow: 0 4px 0 #7d2a1e;
   color: white;
   font-size: 1.1rem;
+  line-height: 1.1;
+  white-space: normal;
   touch-action: none;
 }
 
@@ -41,7 +44,7 @@ p { margin: 0 }
 .gauge p {
   display: flex;
   justify-content: space-between;
-  gap: 1rem;
+  gap: 0.4rem;
   font-weight: 600;
   white-space: nowrap;
 }
@@ -105,38 +108,51 @@ li.waiting::after {
   background: currentColor;
 }
 
-@media (width < 66rem) and (orientation: portrait) {
-  .dock { grid-template: "advice" "gauge" "mailbag" "anchor" / 1fr; padding-inline: 1rem }
+@media (width < 72rem) and (orientation: portrait), (width < 35rem) {
+  .dock { grid-template: "advice" "gauge" "mailbag" "anchor" / minmax(0, 1fr); padding-inline: 1rem }
   .advice { height: 2.4rem }
   .gauge { max-width: none }
-  .mailbag { justify-self: center; margin: 0.2rem 0 0.8rem }
+  .mailbag { justify-self: center; max-width: 100%; margin: 0.2rem 0 0.8rem }
   .mailbag p { display: none }
   .anchor { width: 100% }
 }
 
-/* On half of a phone's screen, the sky leaves no room for four rows. */
-@media (height < 26rem) and (orientation: portrait) {
+/* A phone on its side has the gauge, the button and the pouches in one row. */
+@media (35rem <= width < 72rem) and (orientation: landscape) {
   .dock {
-    grid-template: "advice advice" "gauge anchor" "mailbag mailbag" / 1fr auto;
+    grid-template: "advice advice advice" "gauge anchor mailbag" / minmax(15rem, 1fr) auto 1fr;
     gap: 0 0.5rem;
-    padding: 0 0.5rem;
+    padding: 0 clamp(0.25rem, 8vw - 2.6rem, 1rem) 0.2rem;
   }
 
-  .advice { height: 2.2rem; font-size: 0.95rem }
-  .gauge { font-size: 0.85rem }
-  .mailbag { margin-top: 0.1rem }
-  .anchor { width: 7rem; height: 2.5rem; padding: 0 0.6rem; font-size: 0.85rem; line-height: 1.1 }
-}
-
-@media (width < 66rem) and (orientation: landscape) {
-  .dock {
-    grid-template: "advice advice advice" "gauge anchor mailbag" / 1fr auto 1fr;
-    gap: 0 1rem;
-    padding: 0.1rem 1rem 0.3rem;
-  }
-
-  .anchor { width: 10.5rem; height: 2.5rem; font-size: 0.95rem }
+  .advice { height: 1.3rem; font-size: 1rem }
+  .gauge { font-size: 0.8rem }
+  .anchor { width: min(10.5rem, 18vw); height: 2.5rem; font-size: 0.95rem }
   .mailbag p { display: none }
   ul { gap: 0.25rem }
-  li { width: 2.1rem }
+  li { width: min(2.1rem, 5.2vw) }
+}
+
+/* On a small phone, or half of a large one, the button goes beside the pouches. */
+@media (width < 35rem) and (height < 34rem) {
+  .dock {
+    grid-template: "advice advice" "gauge gauge" "mailbag anchor" / minmax(0, 1fr) auto;
+    gap: 0 0.5rem;
+    padding: 0 0.5rem 0.25rem;
+  }
+
+  .advice { height: 1.9rem; font-size: 0.85rem }
+  .mailbag { justify-self: start; margin: 0 0 0.4rem }
+  .anchor { width: max(6.25rem, 30vw) }
+}
+
+@media (width < 72rem) and (height < 34rem) {
+  .gauge { padding-bottom: 0.8rem; font-size: 0.8rem }
+  .gauge p { line-height: 1.25 }
+  .scale { height: 0.6rem; margin-top: 0.15rem }
+  .float-mark { padding-top: 0.75rem; background-size: 2px 0.85rem; line-height: 1 }
+  .anchor { height: 2.1rem; font-size: 0.85rem }
+  ul { gap: 0.25rem }
+  li { height: 1.6rem; font-size: 0.8rem }
+  li.waiting::after { bottom: -0.6rem }
 }
