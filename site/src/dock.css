@@ -1,6 +1,9 @@
 .dock {
   display: grid;
-  grid-template: "gauge advice mailbag" auto "gauge anchor mailbag" auto / 1fr minmax(0, 31rem) 1fr;
+  grid-template:
+    "gauge advice mailbag" auto
+    "gauge anchor mailbag" auto
+    / minmax(17rem, 1fr) minmax(0, 31rem) 1fr;
   align-items: center;
   gap: 0.35rem 1rem;
   padding: 0.5rem 1.5rem 0.9rem;

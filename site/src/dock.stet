@@ -4,6 +4,7 @@ import ./game
 import ./paint/color { color_of }
 import ./rules/advice
 import ./rules/balloon { percent, warmth_to_float }
+import ./rules/sun { clock_time, sunset }
 import ./rules/village { Village }
 
 pub view Dock() {
@@ -41,7 +42,11 @@ view Gauge() {
           "In sunshine"
         } else {
           <Icon name={icons.cloud}/>
-          "In shadow"
+          match game.shadow_end {
+            none => "In shadow"
+            some(end) if end == sunset => "In shadow until sunset"
+            some(end) => "In shadow until {clock_time(end)}"
+          }
         }
       </span>
       <span class="warmth">"{@warmth}% warm"</span>

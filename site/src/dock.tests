@@ -66,3 +66,38 @@ test "the keyboard can find out what a village’s pouch means" {
   wait(1s)
   expect tab.texts(role(:tooltip)) == ["Castle Crag: 1 to deliver, 3 to collect"]
 }
+
+test "at anchor in shadow, the gauge says when the sun will be back" {
+  set_time_limit(5m)
+  var session = Session(8)
+  session.shrink()
+  for (time, words) in [
+    ("7:30", "In shadow until 7:49"),
+    ("7:48", "In shadow until 7:49"),
+    ("7:50", "In sunshine"),
+    ("8:30", "In shadow until 8:52"),
+    ("18:40", "In shadow until sunset"),
+  ] {
+    session.follow("", until: time)
+    expect session.tab.texts(css(".sunshine")) == [words]
+  }
+
+  // That's the longest that it gets.
+  for (width, height) in [(320, 480), (320, 568), (568, 320), (600, 560), (1152, 800)] {
+    session.tab.resize(width, height)
+    expect not session.tab.overflows_horizontally(css(".gauge p"))
+  }
+
+  session.follow("18:40", until: "18:41")
+  expect session.tab.texts(css(".sunshine")) == ["In shadow"]
+}
+
+test "a day that starts in shadow says until when, each time that it’s started" {
+  tab = open_game()
+  expect tab.texts(css(".sunshine")) == ["In shadow until 7:12"]
+  tab.key_down("space")
+  wait(8s)
+  tab.press("p")
+  tab.click("Start the day again")
+  expect tab.texts(css(".sunshine")) == ["In shadow until 7:12"]
+}

@@ -6,9 +6,10 @@ import time
 import widgets/toasts
 import ./rules/calendar { DayNumber, Score }
 import ./rules/day { Day }
+import ./rules/forecast
 import ./rules/logbook { Arrival }
 import ./rules/mail { Letter }
-import ./rules/sun { ticks_per_second }
+import ./rules/sun { Tick, ticks_per_second }
 import ./sound
 
 const milliseconds_per_tick = 1000.0 / F64(ticks_per_second)
@@ -31,6 +32,9 @@ pub var number: DayNumber = calendar.parse(router.query("day")) else today()
 pub var day = Day.generate(@number)
 pub var phase = Phase.ready
 var holders = Set<Holder>()
+
+// At anchor in shadow, this is when the sun will be back.
+pub var shadow_end: Tick? = forecast.wait_for_sun(@day)
 
 // How far the screen is behind the rules, as a fraction of a tick.
 pub var lag = 0.0
@@ -63,6 +67,7 @@ pub fn pause() {
 
 pub fn start_again() {
   @day = Day.generate(@number)
+  @shadow_end = forecast.wait_for_sun(@day)
   @holders = Set()
   @phase = :ready
   @lag = 0.0
@@ -88,6 +93,7 @@ fn advance() {
   was_collapsed = @day.balloon.collapsed_for > 0
   hops_before = @day.logbook.finished.size
   @day.step(@is_holding or @day.mail.is_all_delivered())
+  @shadow_end = forecast.wait_for_sun(@day, a_tick_ago: @shadow_end)
 
   if @day.balloon.grip is not none and not was_anchored { sound.play_catch() }
   if @day.balloon.collapsed_for > 0 and not was_collapsed { sound.play_collapse() }

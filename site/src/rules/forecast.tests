@@ -1,5 +1,5 @@
-import ./pilots { Masher, Pilot }
-import ./sun { Tick }
+import ./pilots { Masher, Pilot, fly_by_clock }
+import ./sun { clock_time }
 
 test "the forecast comes true for a player who lets go" (seed: u16, pilot: Pilot, start: Tick) {
   var today = Day.generate(seed)
@@ -56,4 +56,34 @@ test "the forecast ends in a cross up to a fall, and is empty while the balloon 
   cross = Mark { at: today.balloon.basket, outlook: :collapse }
   expect last_marks.size > ticks_per_mark and last_marks.all(mark => mark == cross)
   expect marks(today) == []
+}
+
+test "on day 8, the shadows over Applegarth end at 7:49, at 8:52 and not before sunset" {
+  ends = ["7:30", "8:30", "18:40"].map(time => shadow_end(fly_by_clock(8, "", until: time)))
+  expect ends[..2].map(tick => clock_time(tick)) == ["7:49", "8:52"] and ends[2] == sunset
+}
+
+test "a shadow ends just when it was said to, wherever the anchor holds" (
+  seed: u16,
+  presses_seed: u16,
+) {
+  var today = Day.generate(seed), masher = Masher(presses_seed)
+  while not today.is_over() {
+    for _ in 0..97 { today.step(masher.holds()) }
+    if today.balloon.grip is none { continue }
+    promised = shadow_end(today)
+    while not today.is_sunlit() and not today.is_over() { today.step(true) }
+    expect today.tick == promised
+  }
+}
+
+test "the answer that’s kept from tick to tick is never stale" (seed: u16, presses_seed: u16) {
+  var today = Day.generate(seed), masher = Masher(presses_seed)
+  var kept = wait_for_sun(today)
+  while not today.is_over() {
+    today.step(masher.holds())
+    kept = wait_for_sun(today, a_tick_ago: kept)
+    expect (kept is none) == (today.balloon.grip is none or today.is_sunlit())
+    if kept is some(end) and today.tick % 23 == 0 { expect end == shadow_end(today) }
+  }
 }
