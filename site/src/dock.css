@@ -112,7 +112,11 @@ li.waiting::after {
 }
 
 @media (width < 72rem) and (orientation: portrait), (width < 35rem) {
-  .dock { grid-template: "advice" "gauge" "mailbag" "anchor" / minmax(0, 1fr); padding-inline: 1rem }
+  .dock {
+    grid-template: "advice" "express" "gauge" "mailbag" "anchor" / minmax(0, 1fr);
+    padding-inline: 1rem;
+  }
+
   .advice { height: 2.4rem }
   .gauge { max-width: none }
   .mailbag { justify-self: center; max-width: 100%; margin: 0.2rem 0 0.8rem }
@@ -123,8 +127,10 @@ li.waiting::after {
 /* A phone on its side has the gauge, the button and the pouches in one row. */
 @media (35rem <= width < 72rem) and (orientation: landscape) {
   .dock {
-    grid-template: "advice advice advice" "gauge anchor mailbag" / minmax(15rem, 1fr) auto 1fr;
-    gap: 0 0.5rem;
+    grid-template:
+      "advice advice advice" "express express express" "gauge anchor mailbag"
+      / minmax(15rem, 1fr) auto 1fr;
+    column-gap: 0.5rem;
     padding: 0 clamp(0.25rem, 8vw - 2.6rem, 1rem) 0.2rem;
   }
 
@@ -139,8 +145,10 @@ li.waiting::after {
 /* On a small phone, or half of a large one, the button goes beside the pouches. */
 @media (width < 35rem) and (height < 34rem) {
   .dock {
-    grid-template: "advice advice" "gauge gauge" "mailbag anchor" / minmax(0, 1fr) auto;
-    gap: 0 0.5rem;
+    grid-template:
+      "advice advice" "express express" "gauge gauge" "mailbag anchor"
+      / minmax(0, 1fr) auto;
+    column-gap: 0.5rem;
     padding: 0 0.5rem 0.25rem;
   }
 
@@ -150,6 +158,7 @@ li.waiting::after {
 }
 
 @media (width < 72rem) and (height < 34rem) {
+  .dock { row-gap: clamp(0rem, 4vh - 0.8rem, 0.35rem) }
   .gauge { padding-bottom: 0.8rem; font-size: 0.8rem }
   .gauge p { line-height: 1.25 }
   .scale { height: 0.6rem; margin-top: 0.15rem }

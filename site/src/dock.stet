@@ -1,5 +1,6 @@
-// The instruments below the sky: the balloon's warmth, the button and the mailbag.
+// The instruments below the sky: the balloon's warmth, the button and the letters aboard.
 import icons { Icon }
+import ./express { ExpressAboard }
 import ./game
 import ./paint/color { color_of }
 import ./rules/advice
@@ -16,6 +17,7 @@ pub view Dock() {
 
   <div class="dock">
     <p class="advice" class.urgent={@tip.is_urgent} aria-live="polite">{@tip.text}</p>
+    <ExpressAboard/>
     <Gauge/>
     <button
       class="anchor"

@@ -96,6 +96,16 @@ pub fn Mail.waiting_at(self, village: Village) -> List<Letter> {
   @letters.filter(letter => letter.stage == :waiting and letter.from == village)
 }
 
+pub data Deadline { to: Village, due: Minute }
+
+// The express letters in the bag, soonest first.
+pub fn Mail.deadlines(self) -> List<Deadline> {
+  claim every i in 1..result.size { result[i - 1].due <= result[i].due }
+
+  aboard = @letters.filter(letter => letter.stage == :carried)
+  aboard.filter_map(it => it.due.map(due => Deadline { to: it.to, due })).sorted_by(it => it.due)
+}
+
 pub fn Mail.delivered_at(self, village: Village, tick: Tick) -> List<Letter> {
   @letters.filter(letter => letter.stage == :delivered(village, tick))
 }

@@ -65,3 +65,16 @@ test "an express letter scores nothing in the bag, and can be on time at the mom
   mail.call_at(:dovecote, 7200)
   expect Score(mail).points() == 3
 }
+
+test "the deadlines are soonest first, whichever letter was written or collected first" {
+  var mail = Mail([
+    Letter { contents: "Far", from: :applegarth, to: :four_sails, is_express: true },
+    Letter { contents: "Plain", from: :applegarth, to: :castle_crag },
+    Letter { contents: "Near", from: :bellcombe, to: :castle_crag, is_express: true },
+    Letter { contents: "Waiting", from: :dovecote, to: :evenstar, is_express: true },
+  ])
+  mail.call_at(:applegarth, 0)
+  mail.call_at(:bellcombe, 500)
+  expect mail.deadlines()
+    == [Deadline { to: :castle_crag, due: 110 }, Deadline { to: :four_sails, due: 300 }]
+}

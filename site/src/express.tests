@@ -1,0 +1,72 @@
+import test_tabs { BrowserTab, css }
+import ./playing { Session }
+
+with test_tabs
+
+fn countdowns(tab: BrowserTab) -> List<Text> { tab.texts(css(".express-aboard li")) }
+
+test "a letter is urgent from 15 minutes left, and leaves the list when it’s delivered" {
+  var session = Session(1)
+  session.shrink()
+  tab = copy session.tab
+  expect countdowns(tab) == ["Bellcombe due 8:00 · 60 min left"]
+  session.follow("7:12 7:38", until: "7:44")
+  expect countdowns(tab) == ["Bellcombe due 8:00 · 16 min left"]
+  expect tab.count(css(".express-aboard .urgent")) == 0
+  session.follow("7:12 7:38", until: "7:45")
+  expect tab.texts(css(".express-aboard .urgent")) == ["Bellcombe due 8:00 · 15 min left"]
+  session.follow("7:12 7:38", until: "8:01")
+  expect countdowns(tab) == [] and tab.is_visible("No express letters aboard")
+}
+
+test "a letter is listed once it’s collected, and is late only after its due minute" {
+  set_time_limit(3m)
+  var session = Session(8)
+  session.shrink()
+  sky = session.tab.bounding_box(css("#sky"))
+  for (time, shown) in [
+    ("7:39", ""),
+    ("7:41", "Castle Crag due 8:40 · 59 min left"),
+    ("8:40", "Castle Crag due 8:40 · 0 min left"),
+    ("8:41", "Castle Crag due 8:40 · late"),
+    ("8:54", ""),
+  ] {
+    session.follow("7:01 7:37 7:45 7:46 8:08 8:46", until: time)
+    expect countdowns(session.tab).join("") == shown
+    expect session.tab.bounding_box(css("#sky")) == sky
+  }
+
+  expect session.tab.texts(css(".delivered, .points")) == ["2 of 18", "2 points"]
+}
+
+// The first letter is from Applegarth to Bellcombe, which this flight passes.
+test "three letters are listed soonest first, and can be read in any window" {
+  set_time_limit(5m)
+  var session = Session(7)
+  session.shrink()
+  session.follow("7:38 11:09 11:10 11:31 11:49 11:52 12:16 13:02", until: "13:03")
+  tab = session.tab
+  expect countdowns(tab) == [
+    "Bellcombe due 8:00 · late",
+    "Four Sails due 14:09 · 66 min left",
+    "Castle Crag due 17:02 · 239 min left",
+  ]
+
+  for (width, height) in [
+    (320, 480), (390, 800), (568, 320), (320, 320), (320, 568), (448, 320), (560, 270), (736, 414),
+    (768, 1024), (1152, 700),
+  ] {
+    tab.resize(width, height)
+    parts = tab.bounding_boxes(css(".tally, .tools, .dock li, .gauge, .advice, .anchor"))
+    expect parts.size == 5 + 3 + 6
+    for index, part in parts {
+      expect part.x >= 0.0 and part.x + part.width <= F64(width)
+      expect part.y + part.height <= F64(height)
+      expect not parts[..index].any(other => other.overlaps(part))
+    }
+
+    for place in 1..=3 {
+      expect not tab.overflows_horizontally(css(".express-aboard li:nth-child({place})"))
+    }
+  }
+}
