@@ -90,12 +90,13 @@ main {
   .notice p { margin-top: 0.3rem; font-size: 0.8rem; line-height: 1.3 }
 }
 
-/* A delivery's toast has to end above the balloon. In the lowest skies, it lies over the top bar. */
-@media (height < 38rem) {
-  .toasts { --toasts-inset: 2.5rem auto auto 0.25rem }
+/* A delivery's toast has to end above the balloon and the waiting letters. In the lowest skies, it
+   lies over the top bar. */
+@media (height < 38rem), (height < 44rem) and (orientation: portrait) {
+  .toasts { --toasts-inset: 2.5rem auto auto 0.25rem; width: min(25rem, 100vw - 0.5rem); max-width: none }
   .toast { padding: 0.2rem 0.5rem; font-size: 0.75rem; line-height: 1.2 }
 }
 
-@media (height < 20rem), (height < 29rem) and (orientation: portrait) {
+@media (height < 20rem), (height < 24rem) and (not (35rem <= width < 72rem)) {
   .toasts { --toasts-inset: 0 auto auto 0.25rem }
 }
