@@ -69,25 +69,34 @@ main {
   width: min(27rem, 48%);
   padding: 1.2rem 1.5rem;
   rotate: -1.2deg;
+  font-size: 1rem;
   text-align: center;
   pointer-events: none;
 }
 
 .notice :is(h1, h2) { margin: 0; font-size: 2.3rem; font-style: italic; line-height: 1.1 }
-.notice p { margin: 0.7rem 0 0; font-size: 1rem }
+.notice p { margin: 0.7em 0 0; font-size: inherit }
 .notice button { margin-top: 1rem; pointer-events: auto }
-.notice .day-number { margin-top: 0.2rem; color: var(--faded-ink); font-family: var(--font-heading) }
+.notice hgroup { display: flex; flex-wrap: wrap; align-items: baseline; justify-content: center; gap: 0 0.8em }
+.notice .day-number { margin-top: 0; color: var(--faded-ink); font-family: var(--font-heading) }
 .notice .prompt { color: var(--post-red) }
 
+/* The welcome has more to say, and spreads out so as to end above the next village. */
+.welcome { top: max(3.6rem, 7%); left: 45%; width: min(44rem, 54%); padding: 0.6rem 0.8rem }
+
 @media (width < 48rem) and (orientation: portrait) {
-  .notice { left: 1rem; width: calc(100% - 2rem); padding: 1rem }
+  .notice { left: 1rem; width: calc(100% - 2rem); padding: 0.8rem; font-size: 0.9rem }
   .notice :is(h1, h2) { font-size: 1.9rem }
 }
 
 @media (height < 38rem) {
-  .notice { top: 3.4rem; padding: 0.5rem 0.8rem }
+  .notice { top: 3.4rem; padding: 0.5rem 0.8rem; font-size: 0.8rem }
   .notice :is(h1, h2) { font-size: 1.5rem }
-  .notice p { margin-top: 0.3rem; font-size: 0.8rem; line-height: 1.3 }
+  .notice p { margin-top: 0.3rem; line-height: 1.3 }
+}
+
+@media (height < 38rem) and (width < 35rem), (height < 20rem) and (width < 48rem) {
+  .welcome { left: 0.5rem; width: calc(100% - 1rem) }
 }
 
 /* A delivery's toast has to end above the balloon and the waiting letters. In the lowest skies, it

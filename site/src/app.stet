@@ -4,6 +4,7 @@ import widgets/shortcuts
 import widgets/toasts
 import widgets/tooltips
 import ./dock { Dock }
+import ./express { ExpressRoutes }
 import ./game
 import ./help { Help }
 import ./paint/scene
@@ -108,13 +109,16 @@ view Page() {
 }
 
 view Welcome() {
-  <section class="notice airmail">
-    <h1>"Mail by Sunshine"</h1>
-    <p class="day-number">"Day {game.number}"</p>
+  <section class="notice welcome airmail">
+    <hgroup>
+      <h1>"Mail by Sunshine"</h1>
+      <p class="day-number">"Day {game.number}"</p>
+    </hgroup>
     <p>
       "Sunshine lifts your black balloon, and shadow sinks it. Let go when the clouds line up, "
       "and catch the next hilltop before you cool."
     </p>
+    <ExpressRoutes/>
     <p class="prompt">
       "Press and " <strong>"hold"</strong> " anywhere, or hold " <kbd>"Space"</kbd>
     </p>

@@ -124,6 +124,25 @@ test "? opens the help" {
   expect tab.is_visible("Back to the balloon")
 }
 
+test "the help explains express letters, the points and the gold dots that lie in shadow" {
+  tab = open_game()
+  tab.press("?")
+  for words in ["an hour for each hill", "3 if it’s express and on time", "the shadows moving"] {
+    expect tab.has_text(role(:dialog), words)
+  }
+}
+
+test "the welcome fits a phone either way up, and half of its screen" {
+  set_time_limit(3m)
+  tab = open_game(address: "/?day=999999")
+  for (width, height) in [(320, 320), (320, 480), (390, 800), (568, 320), (568, 270), (667, 375)] {
+    tab.resize(width, height)
+    card = tab.bounding_box(css(".welcome"))
+    expect card.x >= 0.0 and card.x + card.width <= F64(width)
+    expect card.y + card.height <= F64(height) and not tab.overflows_horizontally(css(".welcome"))
+  }
+}
+
 test "the day stands still while the help is open, and Space can close it" {
   tab = open_game()
   tab.key_down("space")

@@ -13,7 +13,7 @@
 p { margin: 0; color: var(--faded-ink); text-align: center }
 ol { display: flex; justify-content: center; gap: 0.25rem; margin: 0; padding: 0; list-style: none }
 
-li {
+ol li {
   display: grid;
   justify-items: center;
   gap: 0 0.35rem;
@@ -24,11 +24,25 @@ li {
   background: var(--express-gold);
 }
 
-li.urgent { border-color: var(--post-red); background: var(--post-red); color: white }
-li.late { border-style: dashed; background: var(--paper); color: var(--faded-ink) }
+ol li.urgent { border-color: var(--post-red); background: var(--post-red); color: white }
+ol li.late { border-style: dashed; background: var(--paper); color: var(--faded-ink) }
 b { display: flex; align-items: center; gap: 0.15rem }
 b :global(svg) { width: 1em; height: 1em }
-li:not(.urgent) :global(svg) { fill: currentColor }
+.routes :global(svg), ol li:not(.urgent) :global(svg) { fill: currentColor }
+
+.routes {
+  display: grid;
+  justify-items: center;
+  margin-top: 0.5em;
+  padding: 0.3em 0.5em;
+  border-radius: 0.25rem;
+  background: var(--express-gold);
+  font-size: 0.9em;
+  line-height: 1.3;
+}
+
+ul { display: flex; flex-wrap: wrap; justify-content: center; gap: 0 1.2em; margin: 0; padding: 0 }
+ul li { margin: 0; list-style: none }
 
 /* A wide window has room beside the clock. */
 @media (width >= 72rem) {
@@ -38,12 +52,12 @@ li:not(.urgent) :global(svg) { fill: currentColor }
 
 @media (35rem <= width < 72rem) and (orientation: landscape) {
   .express-aboard { height: 1.3rem; font-size: 0.75rem }
-  li { grid-auto-flow: column }
+  ol li { grid-auto-flow: column }
 }
 
 @media (width < 35rem) {
   .express-aboard { height: 1.85rem; font-size: 0.75rem; line-height: 1.05 }
-  li { padding-inline: 0.2rem }
+  ol li { padding-inline: 0.2rem }
 }
 
 @media (width < 28rem), (35rem <= width < 46rem) and (orientation: landscape) {

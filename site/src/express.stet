@@ -1,10 +1,25 @@
-// The express letters aboard, with their clocks.
+// The express letters: the day's routes, and the clocks of those that are aboard.
 import icons { Icon }
 import ./game
 import ./rules/mail { Deadline }
 import ./rules/sun { minute_at, minute_text }
 
 const urgent_minutes = 15
+
+pub view ExpressRoutes() {
+  <div class="routes">
+    <b><Icon name={icons.zap}/>"Express letters, 3 points if on time"</b>
+    <ul>
+      for letter in game.day.mail.letters key letter.contents {
+        if not letter.is_express { continue }
+        <li>
+          "{letter.from.title} to {letter.to.title} "
+          <strong>{letter.hours_allowed().with_noun("hour", "hours")}</strong>
+        </li>
+      }
+    </ul>
+  </div>
+}
 
 pub view ExpressAboard() {
   live deadlines = game.day.mail.deadlines()

@@ -1,9 +1,24 @@
 import test_tabs { BrowserTab, css }
-import ./playing { Session }
+import ./playing { Session, open_game }
 
 with test_tabs
 
 fn countdowns(tab: BrowserTab) -> List<Text> { tab.texts(css(".express-aboard li")) }
+
+test "the welcome gives the day’s three routes and their allowances" {
+  tab = open_game()
+  expect tab.texts(css(".routes li")) == [
+    "Applegarth to Bellcombe 1 hour",
+    "Castle Crag to Evenstar 2 hours",
+    "Evenstar to Dovecote 5 hours",
+  ]
+  tab.visit("/?day=8")
+  expect tab.texts(css(".routes li")) == [
+    "Bellcombe to Castle Crag 1 hour",
+    "Dovecote to Four Sails 2 hours",
+    "Four Sails to Dovecote 4 hours",
+  ]
+}
 
 test "a letter is urgent from 15 minutes left, and leaves the list when it’s delivered" {
   var session = Session(1)

@@ -28,7 +28,8 @@ pub view Help(on.close, children: view()) {
         <span>
           <b>"Let go to drift. "</b>
           "The dots show your next seven seconds with the anchor up: gold for sunshine, blue for "
-          "shadow, and a cross for a cold landing."
+          "shadow, and a cross for a cold landing. Each dot allows for the shadows moving, so a "
+          "gold one can lie in a shadow that will have passed by then."
         </span>
       </li>
       <li>
@@ -36,7 +37,25 @@ pub view Help(on.close, children: view()) {
         <span>
           <b>"Anchor between a village’s flags "</b>
           "to deliver its letters and collect more. The six hills stand in a ring, so one that "
-          "you miss comes round again."
+          "you miss comes round again. The envelopes under its name are those that you’re "
+          "bringing, and the ones over its roofs are waiting for you."
+        </span>
+      </li>
+      <li>
+        <Icon name={icons.zap}/>
+        <span>
+          <b>"Three letters are express, "</b>
+          "and have a bolt on the envelope. From when you collect one, you have an hour for each "
+          "hill to its village, up to 19:00. It’s on time all through its due minute, and a late "
+          "one can still be delivered."
+        </span>
+      </li>
+      <li>
+        <Icon name={icons.trophy}/>
+        <span>
+          <b>"A letter scores 1 point, "</b>
+          "or 3 if it’s express and on time, so a perfect day is 24. Your best has the most "
+          "points, then the most letters, then the earliest last delivery."
         </span>
       </li>
       <li>

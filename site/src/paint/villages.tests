@@ -1,5 +1,5 @@
 import test_tabs { BrowserTab, TestColor, css, wait }
-import ../playing { Session }
+import ../playing { Session, open_game }
 import ../rules/land { Point, lap_length, meter }
 import ./camera { Camera }
 import ./color { Color }
@@ -246,4 +246,16 @@ test "in any window, the longest message ends above the highest balloon and wait
   }
 
   expect covered == []
+}
+
+test "on a tall phone, a tablet or a laptop, the welcome ends above the highest waiting letters" {
+  set_time_limit(3m)
+  tab = open_game()
+  for (width, height) in [(390, 800), (768, 1024), (1024, 768), (1280, 800), (1366, 680)] {
+    tab.resize(width, height)
+    (sky, card) = (tab.bounding_box(css("#sky")), tab.bounding_box(css(".welcome")))
+    camera = Camera.following(0.0, sky.width, sky.height)
+    board = 295.0 + rooftops + 50.0 * camera.sign_unit
+    expect card.y + card.height < (camera.top - board) * camera.pixels_per_meter
+  }
 }
