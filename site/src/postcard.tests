@@ -1,6 +1,7 @@
 import test_tabs { BrowserTab, TestColor, css, wait }
 import ./playing { Session, clock, play_whole_day }
 import ./rules/land { Point, lap_length, meter }
+import ./rules/pilots { fly_by_clock }
 import ./rules/sun { clock_time }
 
 with test_tabs
@@ -78,6 +79,16 @@ test "a fall on the first hilltop has its row and its cross, though the anchor c
   expect tab.texts(css("tbody tr")) == ["1. Applegarth into the dusk 8:08 to sunset 0–97% 1 0"]
   summit = session.day.world.land.summit(:applegarth)
   expect has_cross(tab, Point { ..summit, x: summit.x + 41 * meter })
+
+  // The hop's number is above the balloon, where there would otherwise be nothing.
+  basket = fly_by_clock(1, "8:08 8:16").balloon.basket
+  var inked = 0
+  for offset in -70..70 by 3 {
+    color = map_color(tab, Point { x: basket.x + offset * meter, y: basket.y + 130 * meter })
+    if color.a > 200 and color.r < 90 { inked += 1 }
+  }
+
+  expect 0 < inked < 6
 }
 
 // On day 1, Applegarth writes to B, C and E, and Bellcombe to C, E and F.

@@ -1,7 +1,7 @@
 // The evening's map. It's painted in panels that join up, so a narrow page can have fewer to a row.
 import browser
 import ../rules/day { Day }
-import ../rules/land { Land, lap_length, post_gap }
+import ../rules/land { Land, Point, lap_length, post_gap }
 import ../rules/logbook { Hop }
 import ../rules/sun { clock_time }
 import ../rules/village { Village }
@@ -30,7 +30,8 @@ pub fn paint_panel(canvas: HTMLCanvasElement, day: Day, panel: Int) {
   hops = day.logbook.hops()
   for hop in hops { paint_track(pen, hop) }
   for index, hop in hops {
-    paint_number(pen, hop, index + 1)
+    (x, y) = number_place(hop, day.balloon.basket)
+    write(pen, "{index + 1}", ink, "bold 50px", x, -y)
     for point in hop.collapses { paint_cross(pen, meters(point.x), -meters(point.y), 19.0) }
     paint_arrival(pen, hop, day)
   }
@@ -64,14 +65,19 @@ fn paint_track(pen: Pen, hop: Hop) {
   }
 }
 
-fn paint_number(pen: Pen, hop: Hop, number: Int) {
+// Where the middle of a hop's number goes, on a map that has the balloon at `basket`.
+fn number_place(hop: Hop, basket: Point) -> (F64, F64) {
   halfway = (hop.start().x + hop.end().x) / 2
   middle = hop.track.first_where(sample => sample.at.x >= halfway)?.at else hop.start()
 
   // A number that lay across two panels might be split between rows.
   panel_left = meters(middle.x.floor_div(panel_length) * panel_length)
   x = meters(middle.x).clamp(panel_left + 40.0, panel_left + meters(panel_length) - 40.0)
-  write(pen, "{number}", ink, "bold 50px", x, -meters(middle.y) - 58.0)
+  y = meters(middle.y) + 58.0
+
+  // The number goes above the balloon, which is 100 m tall here, if it would be behind it.
+  is_hidden = (x - meters(basket.x)).abs() < 70.0 and -35.0 < y - meters(basket.y) < 130.0
+  (x, if is_hidden { meters(basket.y) + 130.0 } else { y })
 }
 
 // The letters that a hop delivered, and the time, are shown inside the hill where it ended. An
