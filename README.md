@@ -1,8 +1,9 @@
 # Mail by Sunshine
 
 A one-button game on a 2D canvas. You carry 18 letters round six hilltops in a black balloon that
-only sunshine lifts, under three layers of cloud whose shadows move at different speeds. A day takes
-three minutes, and ends with a postcard that maps your hops, their warmth and the letters delivered.
+only sunshine lifts, under three layers of cloud whose shadows move at different speeds. Three are
+express, with a clock to beat. A day takes three minutes, and ends with a postcard that maps your hops,
+their warmth and the letters delivered.
 
 It's written in Stet, whose pages are experimental. It has only been tried in Chromium.
 
@@ -15,14 +16,19 @@ It's written in Stet, whose pages are experimental. It has only been tried in Ch
 - **Hold** Space, the mouse or a finger to trail the anchor. It catches if its rope reaches the
   ground. Until then, it slows you and drags you lower.
 - **Let go** to drift. The dots show your next seven seconds, in gold for sun and blue for shade. Too
-  much shade drops you in the valley, and too much sun carries you over the hilltop.
+  much shade drops you in the valley, and too much sun carries you over the hilltop. Each dot allows
+  for the shadows moving, so a gold one can lie in a shadow that will have passed.
 - **Anchor between a village's flags** to deliver its letters and collect more. The hills stand in a
-  ring, so one that you miss comes round again.
+  ring, so one that you miss comes round again. The envelopes under its name are those that you're
+  bringing. Those that wait are on a board over its roofs, edged in the color of where they're going.
 - **Come down hard with no anchor,** and the balloon loses its warmth and lies there for five seconds.
 
 The rope takes half a second to pay out. The advice allows for that, and says "Hold now!" only while a
 hold would still catch the hilltop below. It warns you when drifting on would bring a cold landing
 within two seconds. If that would be on the next hilltop, it says to get ready, so wait for the flag.
+
+At anchor in shadow, on a hilltop or in a valley, the gauge gives the minute when the sun will next
+reach the balloon if you keep holding, however briefly. It says "until sunset" if it won't.
 
 P pauses, and so does leaving the window. Hold to carry on. M turns the sound off, and ? opens the help.
 If you deliver everything early, the rest of the day hurries by to sunset.
@@ -40,6 +46,10 @@ An express letter is allowed an hour for each hill downwind from its sender to i
 that long after the minute when it's collected, or at 19:00 if that's sooner, and that never changes.
 It's on time all through its due minute. A late one stays in the bag, and can still be delivered.
 
+An express envelope is gold, with a bolt. The welcome card gives the three routes. Those aboard are
+listed soonest first, in the dock or, in a wide window, beside the clock. One turns red, with an alarm
+clock, from 15 minutes left until it's late. On the map, only those that came on time keep their bolt.
+
 A delivered letter scores 1 point, or 3 if it's express and on time, so a perfect day is 24.
 
 Your best for each day is kept in the browser: the most points, then the most letters, and then the
@@ -50,12 +60,15 @@ the best score does.
 ## What's in view
 
 At anchor on a hilltop, any window from 320 pixels wide shows the whole balloon, and the next hilltop
-from its near flag to its summit, with its name and its envelopes. A narrow window draws the scene up
-to a fifth smaller for that, but not the signs, which move in from the edges instead. Signs never cover
-each other. The view follows only the balloon, so it doesn't jump when the anchor catches or lets go.
+from its near flag to its summit, with its name and both rows of envelopes. A narrow window draws the
+scene up to a fifth smaller for that, but not the signs, which move in from the edges instead. Signs
+never cover each other. The view follows only the balloon, so it doesn't jump when the anchor catches
+or lets go, or when an express letter comes aboard.
 
-The sky keeps at least 180 pixels of height, so a window under about 270 loses the bottom of the dock.
-The welcome and pause cards can cover the scene on a phone, but only while the day stands still.
+The sky keeps at least 180 pixels of height, so a very low window loses the bottom of the dock: under
+about 280 pixels, or 320 if it's less than 560 wide. In the lowest skies, a delivery's message lies over
+the top bar for its five seconds. The welcome and pause cards can cover the scene on a small phone or
+in a low window, but only while the day stands still.
 A cloud's puffs only roughly fill its outline. The shadow is what counts.
 
 ## The sound
@@ -96,7 +109,12 @@ these are **proved** of every step, whatever the hills, the weather and the pres
   delivered, and never back. It's collected exactly when the anchor holds on its sender's hilltop, and
   then delivered exactly when it holds on the one it's addressed to, and marked with that time. A
   hilltop reaches 80 m each way from its summit, on every lap, and no two touch. No letter is lost or
-  added, and its sender, address and contents never change.
+  added, and its sender, address and contents never change, nor whether it's express.
+- **An express letter's due time is set when it's collected, and never changes.** It's that minute plus
+  an hour for each hill downwind, or 19:00 if that's sooner, so none is late as it comes aboard. No
+  other letter has a due time.
+- **A letter scores once, as it's delivered:** 3 if it's express and its due minute hasn't passed, and
+  otherwise 1. It scores nothing before then, and keeps its points afterward.
 - **A cold landing takes a hard fall with no anchor,** and every such fall is one. The balloon then
   lies where it fell, with no warmth, for exactly five seconds. Hard means 8.8 m a second or more at
   touchdown. That figure is proved of `Balloon.fly`, which makes the move. Of a whole step, it's proved
@@ -107,8 +125,9 @@ these are **proved** of every step, whatever the hills, the weather and the pres
 - The basket never passes into a hill, and nothing changes after sunset.
 
 It's also proved that a day starts at anchor in Applegarth, with no hops, every letter that it was given,
-and just that village's in the bag, and that no village writes to itself. A score has the number of
-letters delivered and the time of the last, and scores rank by the first and then by the second.
+and just that village's in the bag, collected at 7:00, and that no village writes to itself. A score has
+the letters' points, the number delivered and the time of the last, and scores rank in that order. The
+list of express letters aboard is in order of due time. That it has the right ones is only tested.
 
 Of the view, it's proved that it runs from at least 100 m behind the balloon to 920 m ahead. The scene
 is at most a fifth smaller than if just 860 m had to fit across, and the signs are no smaller at all.
@@ -132,14 +151,17 @@ These are **only tested**:
   Both are tried with three test pilots and with random presses. Obeying "Hold now!" at once catches
   the hilltop. A drifting player gets two seconds' notice of each fall, unless they let go later than
   that, and no warning of one that wasn't coming.
-- That a day is given 18 different letters.
+- That a day is given 18 different letters, and which three are express. The due times and the points
+  are also compared with a watcher's, and three flights with what they were before express letters.
+- That a shadow ends when the gauge says, wherever random presses leave the anchor.
 - Where each hop starts and ends, its track and its warmth, and which hop has each fall and delivery.
   The logbook is compared with a watcher's, for the test pilots and for random presses.
 - That waiting for the shadows pays. Over 20 days, a patient test pilot beats a hasty one, and delivers
   everything on at least half.
-- The page: holding, pausing, keeping each day's best, the instruments, the postcard, small screens
-  and reaching each tooltip by Tab. Whole days are played in Chromium, and pixels of the shadows, the
-  flags, the forecast, the map and its crosses are read back.
+- The page: holding, pausing, keeping each day's best and reading an old one, the instruments, the
+  countdowns, which letters are called on time, the postcard, small screens and reaching each tooltip
+  by Tab. Whole days are played in Chromium, and pixels of the shadows, the flags, the forecast, the
+  envelopes, the map and its crosses are read back. No hop's number is behind the map's balloon.
 - That the next hilltop is within the view's reach at anchor, that the balloon and the envelopes fit
   its height, and that signs stay apart and never jump. These are tried on generated days and windows.
   The pixels of the next hilltop, its name and its envelopes are read back on the longest crossings.
@@ -155,4 +177,5 @@ sound.stet chooses the notes, speaker.stet plays them, and the other files are t
 The page uses Stet's look, icons, dialog, toasts, tooltips, shortcuts and data table. The anchor's keys
 don't go through the shortcuts widget, which hears presses but not releases. The welcome and pause
 cards aren't dialogs, since a hold anywhere has to reach the game behind them. Nor is the postcard,
-which has nothing to be dismissed to.
+which has nothing to be dismissed to. The countdowns follow the game's clock and not the real one, so
+they don't use the relative time widget.
