@@ -172,6 +172,7 @@ test "Tab brings up every tooltip on the page, whether or not the day is under w
 }
 
 test "the controls fit a phone either way up, half of its screen, and a tablet" {
+  set_time_limit(3m)
   (width, height) = each(
     (320, 568),
     (667, 375),

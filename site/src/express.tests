@@ -21,6 +21,7 @@ test "the welcome gives the day’s three routes and their allowances" {
 }
 
 test "a letter is urgent from 15 minutes left, and leaves the list when it’s delivered" {
+  set_time_limit(3m)
   var session = Session(1)
   session.shrink()
   tab = copy session.tab

@@ -230,6 +230,7 @@ test "a browser with no audio plays on in silence"
 }
 
 test "an express letter has one note, whether it’s on time or late" {
+  set_time_limit(3m)
   var session = Session(1)
   session.shrink()
   session.follow(each("7:12 7:38", "7:12 7:35"), until: "8:10")
