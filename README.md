@@ -11,6 +11,14 @@ It's written in Stet, whose pages are experimental. It has only been tried in Ch
     stet prove          # proves the claims
     stet test           # runs the tests, which need Chromium and Node 22.15 or later
 
+## Open question
+
+**Should the villagers pull out more rope?** The ticket has them take every near miss, but the anchor
+holds only where its rope reaches, and the rope pays out at 6 m a tick. Those rules come first. So if
+the flag is further from the basket than the rope that's out, the anchor catches straight below, as it
+did before. That mostly happens after a low, late hold, and seldom with all the rope trailing. Letting
+them pull out the rest at once would leave only the rare flag that's over 125 m from the basket.
+
 ## How to play
 
 - **Hold** Space, the mouse or a finger to trail the anchor. It catches if its rope reaches the
@@ -21,11 +29,16 @@ It's written in Stet, whose pages are experimental. It has only been tried in Ch
 - **Anchor between a village's flags** to deliver its letters and collect more. The hills stand in a
   ring, so one that you miss comes round again. The envelopes under its name are those that you're
   bringing. Those that wait are on a board over its roofs, edged in the color of where they're going.
+- **Miss by up to 40 m,** and the villagers make the anchor fast at the nearer flag, if the rope that's
+  out reaches it. That's measured along the wind, before the near flag or past the far one, and exactly
+  40 counts. Every village does it, on every lap, even the one that you're leaving. They act only as
+  the anchor would have caught, and it's then like any other catch on that hilltop.
 - **Come down hard with no anchor,** and the balloon loses its warmth and lies there for five seconds.
 
 The rope takes half a second to pay out. The advice allows for that, and says "Hold now!" only while a
-hold would still catch the hilltop below. It warns you when drifting on would bring a cold landing
-within two seconds. If that would be on the next hilltop, it says to get ready, so wait for the flag.
+hold would still catch the hilltop below without the villagers' help. It warns you when drifting on
+would bring a cold landing within two seconds. If that would be on the next hilltop, it says to get
+ready, so wait for the flag. At anchor and too cold to float, it says to warm up only in sunshine.
 
 At anchor in shadow, on a hilltop or in a valley, the gauge gives the minute when the sun will next
 reach the balloon if you keep holding, however briefly. It says "until sunset" if it won't.
