@@ -101,3 +101,18 @@ test "a day that starts in shadow says until when, each time that it’s started
   tab.click("Start the day again")
   expect tab.texts(css(".sunshine")) == ["In shadow until 7:12"]
 }
+
+test "at anchor, a cold balloon is told to warm up only once the sun is on it" {
+  set_time_limit(3m)
+  var session = Session(1)
+  session.shrink()
+  for (time, light, plan) in [
+    ("8:00", "In shadow", "Let go when the dots cross the valley."),
+    ("8:15", "In shadow", "Too cold to float. Hold on."),
+    ("8:19", "In sunshine", "Hold on and warm up."),
+  ] {
+    session.follow("", until: time)
+    expect session.tab.has_text(css(".sunshine"), light)
+    expect session.tab.texts(css(".advice")) == ["Anchored at Applegarth. {plan}"]
+  }
+}

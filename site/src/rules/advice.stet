@@ -32,7 +32,14 @@ pub fn for_day(today: Day) -> Advice {
 fn at_anchor(today: Day) -> Advice {
   place = today.anchored_at().map(here => "at {here.title}") else "short of {heading(today).title}"
   is_warm = today.balloon.warmth > warmth_to_float(today.balloon.basket.y)
-  plan = if is_warm { "Let go when the dots cross the valley." } else { "Hold on and warm up." }
+  plan = if is_warm {
+    "Let go when the dots cross the valley."
+  } else if today.is_sunlit() {
+    "Hold on and warm up."
+  } else {
+    "Too cold to float. Hold on."
+  }
+
   Advice { text: "Anchored {place}. {plan}" }
 }
 

@@ -48,6 +48,7 @@ fn fitting_line(today: Day) -> Text {
   if craft.grip is some(grip) {
     place = ground.village_at(grip.x).map(here => "at {here.title}") else "short of {next.title}"
     if craft.warmth <= warmth_to_float(craft.basket.y) {
+      if not today.is_sunlit() { return "Anchored {place}. Too cold to float. Hold on." }
       return "Anchored {place}. Hold on and warm up."
     }
 
@@ -217,5 +218,6 @@ test "a cold crossing gets its warning in time to catch the ground" {
     "You came down cold. Shaking out the balloon…",
     "On the ground, until the sun lifts you.",
   ]
-  expect lines_heard(world, 20, true)[2..] == ["Anchored short of Bellcombe. Hold on and warm up."]
+  expect lines_heard(world, 20, true)[2..]
+    == ["Anchored short of Bellcombe. Too cold to float. Hold on."]
 }
