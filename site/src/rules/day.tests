@@ -156,3 +156,13 @@ test "the same presses give the same flights and deliveries as before there were
     fingerprint(87, _ => masher.holds()),
   ] == [967_363_757, 828_140_384, 870_215_139]
 }
+
+// The numbers were taken from the game before the villagers helped.
+test "with no near miss, the same presses give the same flights and deliveries as before" {
+  var mashers = [8, 44, 75].map(seed => Masher(seed))
+  expect [1, 3, 6].map(number => fingerprint(number, day => Pilot.hasty.holds(day)))
+    == [623_448_417, 82_980_754, 643_700_828]
+  for index, before in [794_950_449, 952_068_614, 554_354_090] {
+    expect fingerprint(87, _ => mashers[index].holds()) == before
+  }
+}
