@@ -8,10 +8,11 @@ const least_width = 1070.0
 // Signs are drawn as if only this much had to fit.
 const width_for_signs = 860.0
 
-// At anchor on a hilltop, its own summit and the next are within these distances of the balloon.
-// The next is furthest from a near flag, where it can be 900 m off.
+// Moored on a hilltop, the balloon is at most this far past its summit.
 const summit_behind = 100.0
-const summit_ahead = 910.0
+
+// At anchor, the next summit is furthest after a near miss, when it can be 940 m off.
+const summit_ahead = 950.0
 
 // Signs have their own unit, and none reaches more than this many to either side of its middle.
 pub const sign_reach = 85.0
@@ -37,7 +38,7 @@ pub fn Camera.following(x: F64, width: F64, height: F64) -> Camera {
   // The view is as wide as the window, and runs from behind the balloon to past the next summit.
   claim if is_covered(x, width, height) {
     result.left <= x - 100.0
-      and result.right >= x + 920.0
+      and result.right >= x + 955.0
       and ((result.right - result.left) * result.pixels_per_meter - width).abs() <= 0.01
   }
 
@@ -71,9 +72,9 @@ pub fn Camera.sign_middle(self, summit: F64) -> F64 {
   summit + max(@left + reach - nearby, 0.0) - max(nearby + reach - @right, 0.0)
 }
 
-// The sign of any summit from 100 m behind the balloon to 910 m ahead is within the view's sides.
+// The sign of any summit from 100 m behind the balloon to 950 m ahead is within the view's sides.
 pub proof fn sign_is_in_view(x: F64, width: F64, height: F64, summit: F64) {
-  require is_covered(x, width, height), x - 100.0 <= summit <= x + 910.0
+  require is_covered(x, width, height), x - 100.0 <= summit <= x + 950.0
 
   spec camera = Camera.following(x, width, height)
   claim camera.sign_middle(summit) - 85.0 * camera.sign_unit >= camera.left - 0.01
@@ -86,7 +87,7 @@ pub proof fn sign_is_in_view(x: F64, width: F64, height: F64, summit: F64) {
 proof fn sign_fits(camera: Camera, summit: F64) {
   require 0.0 <= camera.sign_unit <= 4.0, 0.0 <= camera.balloon_x <= 100_000.0
   require camera.left >= -100_000.0, camera.right <= 200_000.0, camera.right - camera.left >= 1000.0
-  require camera.balloon_x - 100.0 <= summit <= camera.balloon_x + 910.0
+  require camera.balloon_x - 100.0 <= summit <= camera.balloon_x + 950.0
   claim camera.sign_middle(summit) - 85.0 * camera.sign_unit >= camera.left - 0.01
   claim camera.sign_middle(summit) + 85.0 * camera.sign_unit <= camera.right + 0.01
 }

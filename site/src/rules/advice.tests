@@ -17,7 +17,19 @@ fn after_holding(today: Day) -> Balloon {
   craft
 }
 
-// The same for one who lets go, after two seconds or a fall.
+// Where that player's anchor first catches, before any villager has moved it.
+fn place_of_catch(today: Day) -> Int? {
+  var craft = copy today.balloon
+  for tick in today.tick..sunset {
+    below = craft.basket.x
+    craft.step(today.world, tick, true)
+    if craft.grip is not none { return below }
+  }
+
+  none
+}
+
+// The balloon of one who lets go, after two seconds or a fall.
 fn after_drifting(today: Day) -> Balloon {
   var craft = copy today.balloon
   for tick in today.tick..min(today.tick + 80, sunset) {
@@ -57,8 +69,8 @@ fn fitting_line(today: Day) -> Text {
 
   to_near_flag = summit.x - 80 * meter - craft.basket.x
   is_in_reach = craft.basket.y - summit.y <= 125 * meter
-  if to_near_flag <= 0 and is_in_reach and after_holding(today).grip is some(grip) {
-    if (grip.x - summit.x).abs() <= 80 * meter { return "Over {next.title}. Hold now!" }
+  if to_near_flag <= 0 and is_in_reach and place_of_catch(today) is some(x) {
+    if (x - summit.x).abs() <= 80 * meter { return "Over {next.title}. Hold now!" }
   }
 
   drifted = after_drifting(today)

@@ -116,7 +116,11 @@ fn Balloon.work_rope(edit self, ground: Land, is_holding: Bool) {
 
   @rope = min(@rope + rope_speed, rope_length)
   below = Point { x: @basket.x, y: ground.height_at(@basket.x) }
-  if @grip is none and is_within(@rope, @basket, below) { @grip = below }
+  if @grip is not none or not is_within(@rope, @basket, below) { return }
+
+  // After a near miss the villagers take the anchor to their flag, but not beyond the rope's reach.
+  flag = ground.flag_missed(below.x)
+  @grip = if flag is some(foot) and is_within(@rope, @basket, foot) { foot } else { below }
 }
 
 // A trailing anchor slows the balloon and drags it lower, which is all the steering that there is.

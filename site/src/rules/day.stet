@@ -5,7 +5,7 @@ import ./balloon {
   sees_sun,
 }
 import ./clouds { Layer }
-import ./land { is_between_flags, meter }
+import ./land { is_between_flags, is_near_miss, meter }
 import ./logbook { Logbook, cold_landings, deliveries }
 import ./mail { Letter, Mail, is_due_from, worth }
 import ./sun { Tick, sunset, ticks_per_second }
@@ -78,6 +78,12 @@ spec fn is_anchored_on(day: Day, village: Village) -> Bool {
   day.balloon.grip is some(grip) and is_between_flags(day.world.land, village, grip.x)
 }
 
+// Whether the rope that's out now reaches the ground at x, from where the basket was.
+spec fn rope_reaches(was: Day, day: Day, x: Int) -> Bool {
+  (across, up) = (was.balloon.basket.x - x, was.balloon.basket.y - was.world.land.height_at(x))
+  across * across + up * up <= day.balloon.rope * day.balloon.rope
+}
+
 spec fn is_same_letter(was: Letter, letter: Letter) -> Bool {
   letter == Letter { ..was, stage: letter.stage, due: letter.due }
 }
@@ -117,8 +123,26 @@ pub fn Day.step(edit self, is_holding: Bool) {
   claim if is_daytime and not is_holding { @balloon.grip is none }
   claim if is_holding and old @balloon.grip is not none { @balloon.grip == old @balloon.grip }
   claim if is_daytime and is_holding and clearance <= @balloon.rope { @balloon.grip is not none }
+  claim if old @balloon.grip is none and @balloon.grip is not none { clearance <= @balloon.rope }
+
+  // It catches straight below, except that a near miss holds at the flag if the rope reaches that.
+  spec below = old @balloon.basket.x
   claim if old @balloon.grip is none and @balloon.grip is some(grip) {
-    grip.x == old @balloon.basket.x and clearance <= @balloon.rope
+    grip.x == below or is_near_miss(@world.land, below, grip.x)
+  }
+
+  claim if old @balloon.grip is none and @balloon.grip is some(grip) {
+    every flag_x: Int {
+      if is_near_miss(@world.land, below, flag_x) {
+        grip.x == if rope_reaches(old self, self, flag_x) { flag_x } else { below }
+      }
+    }
+  }
+
+  // The villagers never cost a player a hilltop, or move the anchor to anywhere but onto one.
+  claim if old @balloon.grip is none and @balloon.grip is some(grip) and grip.x != below {
+    (every village: Village { not is_between_flags(@world.land, village, below) })
+      and (any village: Village { is_anchored_on(self, village) })
   }
 
   // A held rope pays out at 6 m a tick until all 125 m are out. Let go, it comes in no slower.

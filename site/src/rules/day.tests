@@ -130,9 +130,9 @@ test "waiting for the shadows pays, and no day is hopeless" {
 }
 
 // Boils a day down to one number: its letters, each tick of its flight, and each delivery.
-fn fingerprint(number: Int, holds: fn(Day) -> Bool) -> Int {
+fn fingerprint(number: Int, holds: fn(Day) -> Bool, until: Int = sunset) -> Int {
   var day = Day.generate(number), facts = List<Int>()
-  while not day.is_over() {
+  while day.tick < until {
     day.step(holds(day))
     facts.extend([day.balloon.basket.x, day.balloon.basket.y, day.balloon.warmth])
   }
@@ -147,14 +147,14 @@ fn fingerprint(number: Int, holds: fn(Day) -> Bool) -> Int {
   hash
 }
 
-// The numbers were taken from the game as it was then.
+// The numbers were taken before the villagers helped, so two flights stop at their first near miss.
 test "the same presses give the same flights and deliveries as before there were express letters" {
   var masher = Masher(4)
   expect [
     fingerprint(1, day => Pilot.patient.holds(day)),
-    fingerprint(8, day => Pilot.hasty.holds(day)),
-    fingerprint(87, _ => masher.holds()),
-  ] == [967_363_757, 828_140_384, 870_215_139]
+    fingerprint(8, day => Pilot.hasty.holds(day), until: 374),
+    fingerprint(87, _ => masher.holds(), until: 213),
+  ] == [967_363_757, 942_087_835, 726_145_250]
 }
 
 // The numbers were taken from the game before the villagers helped.

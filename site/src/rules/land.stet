@@ -16,6 +16,10 @@ pub const lap_length = post_count * post_gap
 const level_posts = 8
 pub const hilltop_reach = level_posts * post_gap
 
+// The villagers come this far beyond their flags for an anchor.
+const helping_reach = 40 * meter
+const village_reach = hilltop_reach + helping_reach
+
 pub const highest_ground = 320 * meter
 pub type Height = Int where 0 <= it <= highest_ground
 
@@ -26,11 +30,12 @@ pub type Land { pub heights: List<Height>, pub readonly summits: List<Int> }
   where heights.size == post_count and summits.size == village_count
   claim are_spread_out(@summits)
 
-// Each village has a hilltop. They lie within one lap, in order, and no two of them touch.
+// Each village has a hilltop. They lie within one lap, in order, and no two of them touch, even
+// with the slopes where their villagers help.
 spec fn are_spread_out(summits: [Int]) -> Bool {
   summits.size == village_count
-    and summits.all(x => hilltop_reach <= x < lap_length - hilltop_reach)
-    and every hill in 1..village_count { summits[hill] - summits[hill - 1] > 2 * hilltop_reach }
+    and summits.all(x => village_reach <= x < lap_length - village_reach)
+    and every hill in 1..village_count { summits[hill] - summits[hill - 1] > 2 * village_reach }
 }
 
 pub fn Land.new(take heights: List<Height>, take summits: List<Int>) -> Land {
@@ -88,6 +93,32 @@ pub fn Land.village_at(self, x: Int) -> Village? {
   claim every village: Village { (result == village) == is_between_flags(self, village, x) }
 
   Village.all.first_where(village => @is_on_hilltop(village, x))
+}
+
+// This is what a near miss is in every claim: x is up to 40 m before a village's near flag, or past
+// its far one, and that flag is at `flag_x`.
+pub spec fn is_near_miss(ground: Land, x: Int, flag_x: Int) -> Bool {
+  any village: Village {
+    past_summit = (flag_x - ground.summits[Int(village)]).floor_mod(lap_length)
+    (past_summit == lap_length - 80 * meter and flag_x - 40 * meter <= x < flag_x)
+      or (past_summit == 80 * meter and flag_x < x <= flag_x + 40 * meter)
+  }
+}
+
+// The foot of the flag that x is just outside, if there is one.
+pub fn Land.flag_missed(self, x: Int) -> Point? {
+  claim every flag_x: Int { (result?.x == flag_x) == is_near_miss(self, x, flag_x) }
+  claim if result is some(flag) { flag.y == @height_at(flag.x) }
+
+  for village in Village.all {
+    summit = @summit_on_lap(village, x)
+    nearest = x.clamp(summit.x - hilltop_reach, summit.x + hilltop_reach)
+    if 0 < (nearest - x).abs() <= helping_reach {
+      return Point { x: nearest, y: @height_at(nearest) }
+    }
+  }
+
+  none
 }
 
 // How far the wind has to carry something at x before it has passed over all of a village's

@@ -16,12 +16,14 @@ fn holds_aloft(balloon: Balloon, world: World, from: Village) -> Bool {
   to_go <= 0 or too_high_by > to_go / 4 - 20 * meter
 }
 
+// This aims between the flags, and doesn't count on the villagers.
 fn would_arrive(day: Day, from: Village) -> Bool {
   var balloon = copy day.balloon
   for tick in day.tick..min(day.tick + 18 * ticks_per_second, sunset) {
+    below = balloon.basket.x
     balloon.step(day.world, tick, holds_aloft(balloon, day.world, from))
     if balloon.collapsed_for > 0 { return false }
-    if balloon.grip is some(grip) { return day.world.land.village_at(grip.x) == from.downwind(1) }
+    if balloon.grip is not none { return day.world.land.village_at(below) == from.downwind(1) }
   }
 
   false
