@@ -108,7 +108,9 @@ pub spec fn is_near_miss(ground: Land, x: Int, flag_x: Int) -> Bool {
 // The foot of the flag that x is just outside, if there is one.
 pub fn Land.flag_missed(self, x: Int) -> Point? {
   claim every flag_x: Int { (result?.x == flag_x) == is_near_miss(self, x, flag_x) }
-  claim if result is some(flag) { flag.y == @height_at(flag.x) }
+  claim if result is some(flag) {
+    flag.y == @height_at(flag.x) and @village_at(flag.x) is not none and @village_at(x) is none
+  }
 
   for village in Village.all {
     summit = @summit_on_lap(village, x)
