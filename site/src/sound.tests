@@ -236,3 +236,12 @@ test "an express letter has one note, whether it’s on time or late" {
   session.follow(each("7:12 7:38", "7:12 7:35"), until: "8:10")
   expect pitches() == [low_note, letter_notes[0]]
 }
+
+test "a near miss has the notes of any other catch, and a wider one has only the low note" {
+  set_time_limit(3m)
+  (times, due) = each(("7:01 7:33", 2), ("7:01 7:29", 1))
+  var session = Session(8)
+  session.shrink()
+  session.follow(times, until: "7:50")
+  expect pitches() == [low_note, letter_notes[0]][..due]
+}

@@ -105,3 +105,21 @@ test "a village’s flags are painted at the ends of the hilltop that the rules 
   colors = colors_at(tab, day, [-3, 0, 3].map(step => Point { ..pole, x: pole.x + step * meter }))
   expect colors[1].g + 40 < min(colors[0].g, colors[2].g)
 }
+
+test "after a near miss, the anchor is painted at the foot of the flag" {
+  set_time_limit(5m)
+  (number, times, side) = each((8, "7:01 7:30", -1), (1, "7:06 7:57", 1))
+  var session = Session(number)
+  session.shrink()
+  session.follow(times, until: "8:00")
+  session.tab.press("p")
+  session.tab.resize(1280, 800)
+  wait(1s)
+
+  // Its flukes curve up on each side of the pole.
+  summit = session.day.world.land.summit(:bellcombe)
+  flukes =
+    [-7, 7].map(across => Point { x: summit.x + (side * 80 + across) * meter, y: summit.y + meter })
+
+  expect colors_at(session.tab, session.day, flukes).all(it => max(it.r, max(it.g, it.b)) < 90)
+}

@@ -153,6 +153,18 @@ test "on day 87, a phone shows the next lap’s Applegarth from the near flag of
   expect_shown(session, (390, 800), :applegarth, summit, 3)
 }
 
+test "on day 52, the smallest phone shows Castle Crag just after a near miss at Bellcombe" {
+  set_time_limit(5m)
+  var session = Session(52)
+  session.shrink()
+  session.follow("7:14 7:48", until: "7:50")
+  session.tab.press("p")
+  summit = session.day.world.land.summit(:castle_crag)
+  expect past_near_flag(session.day, :bellcombe) == 0
+  expect (summit.x - session.day.balloon.basket.x) / meter == 918
+  expect_shown(session, (320, 480), :castle_crag, summit, 2)
+}
+
 // The sky is 698 pixels high, and these places were measured before phones had their own framing.
 test "on day 239, a window of 1280 by 800 has the balloon and both hilltops where they were" {
   set_time_limit(5m)
