@@ -91,6 +91,20 @@ test "a fall on the first hilltop has its row and its cross, though the anchor c
   expect 0 < inked < 6
 }
 
+test "after a near miss, the map has the anchor at the flag, and not over the slope" {
+  set_time_limit(5m)
+  var session = Session(8)
+  session.shrink()
+  session.follow("7:01 7:30")
+  session.tab.resize(1280, 800)
+  wait(1s)
+  summit = session.day.world.land.summit(:bellcombe)
+  at_flag = map_color(session.tab, Point { x: summit.x - 83 * meter, y: summit.y - 6 * meter })
+  below_basket =
+    map_color(session.tab, Point { x: summit.x - 119 * meter, y: summit.y + 6 * meter })
+  expect at_flag.r > 150 and at_flag.b < 40 and below_basket.a == 0
+}
+
 // On day 1, Applegarth writes to B, C and E, and Bellcombe to C, E and F.
 test "after a single hop, the postcard accounts for every letter, and fits a small phone" {
   set_time_limit(5m)

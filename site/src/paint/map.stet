@@ -1,7 +1,7 @@
 // The evening's map. It's painted in panels that join up, so a narrow page can have fewer to a row.
 import browser
 import ../rules/day { Day }
-import ../rules/land { Land, Point, lap_length, post_gap }
+import ../rules/land { Land, Point, hilltop_reach, lap_length, post_gap }
 import ../rules/logbook { Hop }
 import ../rules/sun { clock_time }
 import ../rules/village { Village }
@@ -87,8 +87,12 @@ fn paint_arrival(pen: Pen, hop: Hop, day: Day) {
   summit = day.world.land.summit_on_lap(arrival.village, hop.end().x)
   x = meters(summit.x)
   color = color_of(arrival.village)
-  disc(pen, color, meters(hop.end().x), -meters(summit.y), 13.0)
-  line(pen, color, 5.0, [hop.end().y, summit.y].map(y => (meters(hop.end().x), -meters(y))))
+
+  // A hop that ends outside the flags was a near miss, so its anchor is at the nearer one.
+  anchor_x = hop.end().x.clamp(summit.x - hilltop_reach, summit.x + hilltop_reach)
+  disc(pen, color, meters(anchor_x), -meters(summit.y), 13.0)
+  rope = [hop.end(), Point { ..summit, x: anchor_x }]
+  line(pen, color, 5.0, rope.map(end => (meters(end.x), -meters(end.y))))
   write(pen, clock_time(arrival.tick), ink, "46px", x, -106.0)
   for index, letter in day.mail.delivered_at(arrival.village, arrival.tick) {
     offset = F64(index) - F64(arrival.delivered - 1) / 2.0
