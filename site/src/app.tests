@@ -132,6 +132,12 @@ test "the help explains express letters, the points and the gold dots that lie i
   }
 }
 
+test "the help says that the villagers take the anchor after a near miss" {
+  tab = open_game()
+  tab.press("?")
+  expect tab.has_text(role(:dialog), "40 m, and the villagers make your anchor fast")
+}
+
 test "the welcome fits a phone either way up, and half of its screen" {
   set_time_limit(3m)
   tab = open_game(address: "/?day=999999")
