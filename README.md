@@ -116,13 +116,16 @@ these are **proved** of every step, whatever the hills, the weather and the pres
   The balloon stays below all three layers, so a cloud on its line is really between it and the sun.
 - **The anchor holds only where its rope reaches the ground.** While it holds, it's on the ground, and
   no further from the basket than the rope that's out. A held rope pays out by 6 m a tick, at 40 ticks
-  a second, until all 125 m are out. The anchor catches straight below as soon as the rope reaches,
-  never slips while it's held, and comes free and is hauled in when it's let go.
+  a second, until all 125 m are out. The anchor catches as soon as the rope reaches the ground straight
+  below, and no sooner. It never slips while it's held, and comes free and is hauled in when it's let go.
+- **The villagers take a near miss to their flag, whenever the rope that's out reaches it.** A near miss
+  is up to 40 m outside the flags, at any village and on any lap. Every other catch is straight below
+  the basket, so they only ever move the anchor from off a hilltop onto one.
 - **Each letter is delivered once, and only at its own hilltop.** It goes from waiting to the bag to
   delivered, and never back. It's collected exactly when the anchor holds on its sender's hilltop, and
   then delivered exactly when it holds on the one it's addressed to, and marked with that time. A
-  hilltop reaches 80 m each way from its summit, on every lap, and no two touch. No letter is lost or
-  added, and its sender, address and contents never change, nor whether it's express.
+  hilltop reaches 80 m each way from its summit, flags included, on every lap, and no two touch. No
+  letter is lost or added, and its sender, address and contents never change, nor whether it's express.
 - **An express letter's due time is set when it's collected, and never changes.** It's that minute plus
   an hour for each hill downwind, or 19:00 if that's sooner, so none is late as it comes aboard. No
   other letter has a due time.
@@ -142,9 +145,9 @@ and just that village's in the bag, collected at 7:00, and that no village write
 the letters' points, the number delivered and the time of the last, and scores rank in that order. The
 list of express letters aboard is in order of due time. That it has the right ones is only tested.
 
-Of the view, it's proved that it runs from at least 100 m behind the balloon to 920 m ahead. The scene
+Of the view, it's proved that it runs from at least 100 m behind the balloon to 955 m ahead. The scene
 is at most a fifth smaller than if just 860 m had to fit across, and the signs are no smaller at all.
-The place for the sign of any summit from 100 m behind to 910 m ahead is within the view's sides. That's
+The place for the sign of any summit from 100 m behind to 950 m ahead is within the view's sides. That's
 all for a sky from 320 by 180 pixels to 20,000 each way, and for the first 100 km of a flight.
 The compiler also checks that every note goes through `play_note`, which asks whether the sound is off.
 
@@ -165,7 +168,9 @@ These are **only tested**:
   the hilltop. A drifting player gets two seconds' notice of each fall, unless they let go later than
   that, and no warning of one that wasn't coming.
 - That a day is given 18 different letters, and which three are express. The due times and the points
-  are also compared with a watcher's, and three flights with what they were before express letters.
+  are also compared with a watcher's.
+- That a flight with no near miss is what it was before the villagers helped. Seven whole days are
+  compared, and two more up to their first near miss. That the balloon settles as usual at a flag.
 - That a shadow ends when the gauge says, wherever random presses leave the anchor.
 - Where each hop starts and ends, its track and its warmth, and which hop has each fall and delivery.
   The logbook is compared with a watcher's, for the test pilots and for random presses.
@@ -174,7 +179,8 @@ These are **only tested**:
 - The page: holding, pausing, keeping each day's best and reading an old one, the instruments, the
   countdowns, which letters are called on time, the postcard, small screens and reaching each tooltip
   by Tab. Whole days are played in Chromium, and pixels of the shadows, the flags, the forecast, the
-  envelopes, the map and its crosses are read back. No hop's number is behind the map's balloon.
+  envelopes, an anchor at a flag, the map and its crosses are read back. No hop's number is behind the
+  map's balloon.
 - That the next hilltop is within the view's reach at anchor, that the balloon and the envelopes fit
   its height, and that signs stay apart and never jump. These are tried on generated days and windows.
   The pixels of the next hilltop, its name and its envelopes are read back on the longest crossings.
