@@ -106,63 +106,65 @@ and a cross for each fall.
 
 ## The rules that it keeps
 
-The rules are in site/src/rules, in whole numbers. The page can only move a day on by `Day.step`, and
-these are **proved** of every step, whatever the hills, the weather and the presses.
+The rules are in site/src/rules. A day moves on only by `Day.step`, one tick at a time, and there are
+40 ticks a second. These are **proved** of every tick, whatever the hills, the weather and the presses.
 
 - **The balloon warms only when its line to the sun is clear,** and gains height only then too. The
-  line runs from the middle of the envelope. It's clear if it enters no cloud, and isn't below the
-  ground at any of the posts, 10 m apart, between which the ground runs straight. A clear line always
-  warms a balloon that hasn't collapsed, up to 99.8%, and shade always cools one, down to 0.3%.
-  The balloon stays below all three layers, so a cloud on its line is really between it and the sun.
+  line runs from the middle of the envelope, and is clear if no cloud or hill is in its way. A clear
+  line always warms a balloon that hasn't collapsed, up to 99.8%, and shade always cools one, down to
+  0.3%. The balloon stays below every cloud.
 - **The anchor holds only where its rope reaches the ground.** While it holds, it's on the ground, and
-  no further from the basket than the rope that's out. A held rope pays out by 6 m a tick, at 40 ticks
-  a second, until all 125 m are out. The anchor catches as soon as the rope reaches the ground straight
-  below, and no sooner. It never slips while it's held, and comes free and is hauled in when it's let go.
-- **The villagers take a near miss to their flag, whenever the rope that's out reaches it.** A near miss
-  is up to 40 m outside the flags, at any village and on any lap. Every other catch is straight below
-  the basket, so they only ever move the anchor from off a hilltop onto one.
-- **Each letter is delivered once, and only at its own hilltop.** It goes from waiting to the bag to
-  delivered, and never back. It's collected exactly when the anchor holds on its sender's hilltop, and
-  then delivered exactly when it holds on the one it's addressed to, and marked with that time. A
-  hilltop reaches 80 m each way from its summit, flags included, on every lap, and no two touch. No
-  letter is lost or added, and its sender, address and contents never change, nor whether it's express.
+  no further from the basket than the rope that's out. A held rope pays out by 6 m a tick, up to 125 m.
+  The anchor catches as soon as the rope reaches the ground straight below, and no sooner. It never
+  slips while it's held, and comes free and is hauled in when it's let go.
+- **The villagers take a near miss to their flag, if enough rope is out as the anchor catches.** Rope
+  that pays out afterward doesn't count, so even a miss of a few meters can go unhelped. A near miss is
+  up to 40 m outside the flags, at any village and on any lap. Every other catch is straight below the
+  basket.
+- **Each letter is delivered once, and only at its own hilltop.** It's collected as soon as the anchor
+  holds on its sender's hilltop, and then delivered as soon as it holds on the one it's addressed to,
+  and marked with that time. It moves in no other way, and no letter is lost, added or rewritten. A
+  hilltop reaches 80 m each way from its summit, flags included, on every lap, and no two touch.
 - **An express letter's due time is set when it's collected, and never changes.** It's that minute plus
   an hour for each hill downwind, or 19:00 if that's sooner, so none is late as it comes aboard. No
   other letter has a due time.
 - **A letter scores once, as it's delivered:** 3 if it's express and its due minute hasn't passed, and
   otherwise 1. It scores nothing before then, and keeps its points afterward.
-- **A cold landing takes a hard fall with no anchor,** and every such fall is one. The balloon then
-  lies where it fell, with no warmth, for exactly five seconds. Hard means 8.8 m a second or more at
-  touchdown. That figure is proved of `Balloon.fly`, which makes the move. Of a whole step, it's proved
-  that the speed a tick earlier was at least 7.2, and that 10 is always enough.
+- **A cold landing is a hard fall with no anchor holding.** The balloon then lies where it fell, with no
+  warmth, for exactly five seconds. Hard means sinking at 8.8 m a second or more. What's proved is that
+  10 m a second just before touchdown is always hard, and under 7.2 never is. The exact figure is only
+  tested.
 - **Every cold landing is in exactly one hop,** at the place where it happened, whatever is pressed
   afterward. The hops list none that didn't happen.
-- **The hops' deliveries add up to the number of letters delivered,** which is what the stamp is given.
+- **The hops' deliveries add up to the number of letters delivered.**
 - The basket never passes into a hill, and nothing changes after sunset.
 
-It's also proved that a day starts at anchor in Applegarth, with no hops, every letter that it was given,
-and just that village's in the bag, collected at 7:00, and that no village writes to itself. A score has
-the letters' points, the number delivered and the time of the last, and scores rank in that order. The
-list of express letters aboard is in order of due time. That it has the right ones is only tested.
+These are proved too:
 
-Of the view, it's proved that it runs from at least 100 m behind the balloon to 955 m ahead. The scene
-is at most a fifth smaller than if just 860 m had to fit across, and the signs are no smaller at all.
-The place for the sign of any summit from 100 m behind to 950 m ahead is within the view's sides. That's
-all for a sky from 320 by 180 pixels to 20,000 each way, and for the first 100 km of a flight.
-The compiler also checks that every note goes through `play_note`, which asks whether the sound is off.
+- A day starts at 7:00, at anchor in Applegarth, with no hops and just that village's letters in the
+  bag. No village writes to itself.
+- A score has the right points, number of letters and time of the last delivery. More points win, then
+  more letters, and then the earlier time.
+- The list of express letters aboard is soonest first. That it has the right ones is only tested.
+- The view runs from at least 100 m behind the balloon to 955 m ahead. A summit from 100 m behind to
+  950 m ahead has room for its sign between the view's sides. A narrow window shrinks the scene by at
+  most a fifth to fit all that in, and doesn't shrink the signs for it. This holds for any sky from 320
+  by 180 pixels to 20,000 each way, and for the first 100 km of a flight.
+- Every note is played through one function, `play_note`. That it's silent with the sound off is only
+  tested.
 
-No proof covers what's painted or saved, or how a press reaches `Day.step`. The proofs take the sun's
-slant, the clouds' heights and speeds, and where the envelope is from the same definitions as the game.
-They say nothing of a call that panics, and `Day.step` isn't proved never to. Wherever the compiler
-can't prove that a number fits its type, that the ground has all its posts, or that a cloud's top is at
-least 2 m wide, that's **checked at run time**, which is taken to be enough.
+**Where the proofs stop.** They don't cover what the page shows or saves, how fast its clock runs, or
+how a press reaches the rules. Once every letter is delivered, for instance, the page holds the anchor
+down for you. The proofs also share some definitions with the game, and would miss a mistake in one:
+the sun's slant, the clouds' heights and speeds, where the envelope is, and which village is downwind
+of which. Nor do they promise that the game never stops with an error. Some limits, such as a number's
+range, are **checked at run time** instead.
 
 These are **only tested**:
 
 - Those shared definitions, how fast the balloon warms and cools, that warmth lifts it, and that the
   wind carries it. Sun and shade are compared with a slow walk up the line.
-- That a whole step has the exact threshold for a hard landing, and that a hold on the last tick saves
-  any fall.
+- That a landing turns hard at exactly 8.8 m a second, and that a hold on the last tick saves any fall.
 - That the forecast is just what letting go brings, and that each line of advice matches a plain model.
   Both are tried with three test pilots and with random presses. Obeying "Hold now!" at once catches
   the hilltop. A drifting player gets two seconds' notice of each fall, unless they let go later than
