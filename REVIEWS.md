@@ -39,3 +39,56 @@
   and hasty flying ran with no panic.
 
 I didn't listen to the sound, or try another browser.
+
+## 2027-01-08, of cbe15ce: one small bug
+
+This review looked where the one above didn't. That one's two questions are still open.
+
+### The bug
+
+**In a browser that won't save, turning the sound off blocks the anchor's button.**
+
+- **Input.** Block sites from saving data in Chromium's settings, and open `?day=8` by touch at 390 by
+  800. Hold the anchor's button, let go at 7:01, tap the sound off at 7:10, and hold the middle of the
+  anchor's button from 7:37.
+- **The right answer.** The anchor catches at Bellcombe at 7:40, for 1 letter and 1 point. That's the
+  ticket's case 6, and it's what the same browser does if the sound is left on. The game means to keep
+  this notice off the button: game.tests has "a failed save leaves the game clear", for a best score.
+- **What it did.** "Your changes couldn't be saved on this device." covers nearly all of the button, and
+  takes the press. The anchor stays up, the balloon passes Bellcombe, and at 7:55 nothing is delivered.
+  The day runs on under the notice, which was still there after 30 seconds.
+
+The M key brings the notice too, and so does storage that's full. It also blocks the button at 844 by 390,
+and for a mouse at 1280 by 800. Space and a press on the sky still work, and Dismiss clears it.
+
+### For the owner to decide
+
+1. **Should a second finger be able to pause?** With one finger holding the anchor, a tap on Pause, the
+   sound or the help does nothing. So on a phone you have to let the anchor go, with the day running,
+   to reach them. On a keyboard, P, M and ? all work in mid-hold. I saw this with Chromium's emulated
+   touch, and not on a real phone.
+2. **Should the gauge work with forced colors,** as in Windows' high contrast themes? The warmth bar and
+   its mark vanish, which leaves "91% warm" and a stray "floats". The daylight bar and the dots for
+   waiting letters go too. The scene and the advice are fine.
+3. **Is "You stayed at anchor all day." right after a shuffle?** The postcard says it for the ticket's
+   case 5, where the player drifted from 7:01 to 7:08. It's right that there are no hops.
+
+### What else I tried, and found right
+
+All but the last were on the built page, in Chromium.
+
+- **The sound,** measured at the real audio's output. Each catch and letter of a flight had its note, a
+  tune of four letters didn't clip, M cut one short, and touch alone opened the audio.
+- **Touch and the help.** A finger on an icon, on a pouch, and on a countdown that's removed under it.
+  Clicks, drags, Tab and F8 in the help never let the day run behind it.
+- **Saving.** With storage blocked, the day plays and the postcard says that the best wasn't saved. A best
+  survives closing the tab just after the delivery.
+- **The postcard.** Two long days' maps and letters, at 1280 and 320 pixels wide. The real clipboard's
+  text, and the next day from a link with other things in it.
+- **The clock.** Today's day in five time zones, either side of midnight. The same pace at 30, 60 and 144
+  frames a second, and with the processor slowed four times.
+- **Wear.** A 24 pixel default font, and six days in one tab, which left no elements or listeners behind.
+- **The rules alone.** A player who only obeys the advice delivered 14 to 18 letters on each of six days.
+  Another 299 days of random presses ran with no panic.
+
+I had no other browser to try, and no screen reader.
