@@ -38,11 +38,25 @@ test "an anchor that’s 44 m short stays there, and no letter changes hands" {
   expect tab.texts(css(".delivered")) == ["0 of 18"] and tab.count(css(".waiting")) == 5
 }
 
+test "an anchor that’s 3 m short, with little rope out, delivers on time and collects" {
+  set_time_limit(3m)
+  tab = flown(11, "7:35 8:52", "8:53").tab
+  expect tab.has_text(css(".advice"), "Anchored at Castle Crag.")
+  expect tab.texts(css(".toast"))
+    == ["Delivered to Castle Crag: a thank-you note (express, on time)."]
+  expect tab.texts(css(".delivered, .points")) == ["1 of 18", "3 points"]
+  expect tab.texts(css(".express-aboard li")) == ["Applegarth due 12:52 · 239 min left"]
+}
+
 test "an express letter is on time or late by when the villagers take the anchor, and scores once" {
   set_time_limit(5m)
-  (times, verdict, time, points) =
-    each(("7:06 7:57", "on time", "7:58", "3 points"), ("7:20 7:35", "late", "8:09", "1 point"))
-  tab = flown(1, times, "8:10").tab
+  (times, verdict, time, until, points) = each(
+    ("7:06 7:57", "on time", "7:58", "8:10", "3 points"),
+    ("7:20 7:35", "late", "8:09", "8:10", "1 point"),
+    ("7:06 7:44", "on time", "7:44", "7:45", "3 points"),
+    ("7:34 8:21", "late", "8:21", "8:22", "1 point"),
+  )
+  tab = flown(1, times, until).tab
   expect tab.texts(css(".toast"))
     == ["Delivered to Bellcombe: advice about bees (express, {verdict})."]
   expect tab.texts(css(".delivered, .points")) == ["1 of 18", points]

@@ -72,9 +72,16 @@ test "a near miss holds at the nearer flag, and any other catch is straight belo
   expect time == "7:40" and held == below and held.abs() < 80.0
 }
 
-// The first has 30 m of rope out, and the flag is 37.5 m away. The second has all 125 m out.
-test "a low hold, or a high one over a gentle slope, can leave the flag out of the rope’s reach" {
-  expect first_catch(1, "7:06 7:44", :bellcombe) == ("7:44", -107.0, -107.0)
+// These have 12 m, 12 m and 30 m of rope out. The first flag is 12.1 m away, and the last 37.5 m.
+test "after a low hold, the villagers pull out more rope to reach their flag" {
+  expect first_catch(11, "7:35 8:52", :castle_crag) == ("8:52", -83.0, -80.0)
+  expect first_catch(1, "7:34 8:21", :bellcombe) == ("8:21", 90.0, 80.0)
+  expect first_catch(1, "7:06 7:44", :bellcombe) == ("7:44", -107.0, -80.0)
+}
+
+// The first flag is 125.06 m from the basket.
+test "a high hold over a gentle slope can leave the flag out of the whole rope’s reach" {
+  expect first_catch(10, "7:19 7:36", :bellcombe) == ("8:17", 100.0, 100.0)
   expect first_catch(16, "7:10 7:33", :bellcombe) == ("7:56", -112.0, -112.0)
 }
 
