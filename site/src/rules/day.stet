@@ -78,10 +78,10 @@ spec fn is_anchored_on(day: Day, village: Village) -> Bool {
   day.balloon.grip is some(grip) and is_between_flags(day.world.land, village, grip.x)
 }
 
-// Whether the rope that's out now reaches the ground at x, from where the basket was.
-spec fn rope_reaches(was: Day, day: Day, x: Int) -> Bool {
-  (across, up) = (was.balloon.basket.x - x, was.balloon.basket.y - was.world.land.height_at(x))
-  across * across + up * up <= day.balloon.rope * day.balloon.rope
+// Whether this much rope reaches the ground at x from the basket.
+spec fn reaches(rope: Int, day: Day, x: Int) -> Bool {
+  (across, up) = (day.balloon.basket.x - x, day.balloon.basket.y - day.world.land.height_at(x))
+  across * across + up * up <= rope * rope
 }
 
 spec fn is_same_letter(was: Letter, letter: Letter) -> Bool {
@@ -120,12 +120,13 @@ pub fn Day.step(edit self, is_holding: Bool) {
 
   // The anchor obeys the button: it comes free, stays put, or catches ground that it can reach.
   spec clearance = old (@balloon.basket.y - @world.land.height_at(@balloon.basket.x))
+  spec paid_out = min(old @balloon.rope + 6 * meter, 125 * meter)
   claim if is_daytime and not is_holding { @balloon.grip is none }
   claim if is_holding and old @balloon.grip is not none { @balloon.grip == old @balloon.grip }
-  claim if is_daytime and is_holding and clearance <= @balloon.rope { @balloon.grip is not none }
-  claim if old @balloon.grip is none and @balloon.grip is not none { clearance <= @balloon.rope }
+  claim if is_daytime and is_holding and clearance <= paid_out { @balloon.grip is not none }
+  claim if old @balloon.grip is none and @balloon.grip is not none { clearance <= paid_out }
 
-  // It catches straight below, except that a near miss holds at the flag if the rope reaches that.
+  // It catches straight below, except that a near miss holds at the flag if that's within 125 m.
   spec below = old @balloon.basket.x
   claim if old @balloon.grip is none and @balloon.grip is some(grip) {
     grip.x == below or is_near_miss(@world.land, below, grip.x)
@@ -134,7 +135,7 @@ pub fn Day.step(edit self, is_holding: Bool) {
   claim if old @balloon.grip is none and @balloon.grip is some(grip) {
     every flag_x: Int {
       if is_near_miss(@world.land, below, flag_x) {
-        grip.x == if rope_reaches(old self, self, flag_x) { flag_x } else { below }
+        grip.x == if reaches(125 * meter, old self, flag_x) { flag_x } else { below }
       }
     }
   }
@@ -145,11 +146,17 @@ pub fn Day.step(edit self, is_holding: Bool) {
       and (any village: Village { is_anchored_on(self, village) })
   }
 
-  // A held rope pays out at 6 m a tick until all 125 m are out. Let go, it comes in no slower.
+  // A held rope pays out at 6 m a tick until all 125 m are out. The villagers pull out the rest at
+  // once, but only as they take the anchor to a flag that it wouldn't otherwise reach.
   claim if is_daytime and is_holding {
-    @balloon.rope == min(old @balloon.rope + 6 * meter, 125 * meter)
+    is_pulled_out = old @balloon.grip is none
+      and @balloon.grip is some(grip)
+      and is_near_miss(@world.land, below, grip.x)
+      and not reaches(paid_out, old self, grip.x)
+    @balloon.rope == if is_pulled_out { 125 * meter } else { paid_out }
   }
 
+  // Let go, it comes in no slower than it pays out.
   claim if is_daytime and not is_holding { @balloon.rope <= max(old @balloon.rope - 6 * meter, 0) }
 
   // Only coming down hard with no anchor is a cold landing, and it costs five seconds. A tick can

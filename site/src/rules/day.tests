@@ -1,7 +1,7 @@
 import ./land { Point, hilltop_reach, lap_length, meter }
 import ./logbook { Arrival, Hop, Sample }
 import ./mail { Letter }
-import ./pilots { Masher, Pilot }
+import ./pilots { Masher, Pilot, holds_by_clock }
 import ./samples { plain }
 
 fn play(edit day: Day, ticks: Int, is_holding: Bool) {
@@ -165,4 +165,18 @@ test "with no near miss, the same presses give the same flights and deliveries a
   for index, before in [794_950_449, 952_068_614, 554_354_090] {
     expect fingerprint(87, _ => mashers[index].holds()) == before
   }
+}
+
+// The numbers were taken before the villagers pulled out more rope. The first two flights are
+// helped with the rope that's out, and fly on. The third is out of reach, and the last is no near
+// miss.
+test "where the villagers need no more rope, or can’t help, the same presses give the same flight" {
+  flights = [
+    (8, "7:01 7:07 7:09 7:40"),
+    (1, "7:06 7:57 7:59 8:40"),
+    (10, "7:19 7:36"),
+    (8, "7:01 7:29"),
+  ]
+  expect flights.map(((number, times)) => fingerprint(number, day => holds_by_clock(day, times)))
+    == [352_055_604, 608_235_207, 608_418_077, 137_900_592]
 }

@@ -7,12 +7,14 @@ import ./samples { at, plain }
 import ./sun { clock_time }
 import ./village { Village }
 
-// Where the anchor holds after one more tick over the plain, by when `rope` is out.
-fn grip_from(basket: Point, rope: Int = rope_length) -> Point? {
+// The balloon after one more tick over the plain, by when `rope` has paid out.
+fn held_from(basket: Point, rope: Int) -> Balloon {
   var balloon = Balloon { basket, warmth: warmth_to_float(basket.y), rope: rope - 6 * meter }
   balloon.step(plain(), 0, true)
-  balloon.grip
+  balloon
 }
+
+fn grip_from(basket: Point, rope: Int = rope_length) -> Point? { held_from(basket, rope).grip }
 
 test "every village takes an anchor from 40 m outside either flag, and no further, on any lap" {
   (hill, lap, side) = (each(0..6), each(0, 1, 20), each(-1, 1))
@@ -24,11 +26,22 @@ test "every village takes an anchor from 40 m outside either flag, and no furthe
 }
 
 // Applegarth's flags are at 270 m and 430 m. From 35 m along and 120 m up, one is just 125 m away.
-test "the anchor catches straight below if the rope that’s out is a centimeter short of the flag" {
-  (x, height, rope, flag) = each((235, 120, 125, 270), (470, 30, 50, 430), (264, 0, 6, 270))
-  expect grip_from(at(x, 100 + height), rope: rope * meter) == at(flag, 100)
-  further = Point { x: x * meter + (x - flag).clamp(-1, 1), y: (100 + height) * meter }
-  expect grip_from(further, rope: rope * meter) == Point { ..further, y: 100 * meter }
+test "the villagers take the anchor to a flag that’s 125 m away, and not a centimeter further" {
+  (x, flag) = each((235, 270), (465, 430))
+  rope = each(120, 125) * meter
+  expect grip_from(at(x, 220), rope: rope) == at(flag, 100)
+  further = Point { x: x * meter + (x - flag).clamp(-1, 1), y: 220 * meter }
+  expect grip_from(further, rope: rope) == Point { ..further, y: 100 * meter }
+}
+
+test "the villagers pull out the rest of the rope only if what’s out is short of the flag" {
+  (x, height, rope, flag) = each((466, 27, 45, 430), (264, 0, 6, 270))
+  is_short = each(false, true)
+  var basket = at(x, 100 + height)
+  if is_short { basket.x += (x - flag).clamp(-1, 1) }
+  balloon = held_from(basket, rope * meter)
+  expect balloon.grip == at(flag, 100)
+  expect balloon.rope == if is_short { 125 * meter } else { rope * meter }
 }
 
 test "the villagers wait for the anchor to reach the slope, though it could reach their flag" {
@@ -102,7 +115,7 @@ fn place_to_hold(day: Day, basket: Point) -> Int {
       for side in [-1, 1] {
         flag = summit.x + lap * lap_length + side * 80 * meter
         squared = (basket.x - flag).pow(2) + (basket.y - summit.y).pow(2)
-        is_in_reach = squared <= Int(day.balloon.rope).pow(2)
+        is_in_reach = squared <= (125 * meter).pow(2)
         if 0 < side * (basket.x - flag) <= 40 * meter and is_in_reach { return flag }
       }
     }
