@@ -11,14 +11,6 @@ It's written in Stet, whose pages are experimental. It has only been tried in Ch
     stet prove          # proves the claims
     stet test           # runs the tests, which need Chromium and Node 22.15 or later
 
-## Open question
-
-**Should the villagers pull out more rope?** The ticket has them take every near miss, but the anchor
-holds only where its rope reaches, and the rope pays out at 6 m a tick. Those rules come first. So if
-the flag is further from the basket than the rope that's out, the anchor catches straight below, as it
-did before. That mostly happens after a low, late hold, and seldom with all the rope trailing. Letting
-them pull out the rest at once would leave only the rare flag that's over 125 m from the basket.
-
 ## How to play
 
 - **Hold** Space, the mouse or a finger to trail the anchor. It catches if its rope reaches the
@@ -29,10 +21,11 @@ them pull out the rest at once would leave only the rare flag that's over 125 m 
 - **Anchor between a village's flags** to deliver its letters and collect more. The hills stand in a
   ring, so one that you miss comes round again. The envelopes under its name are those that you're
   bringing. Those that wait are on a board over its roofs, edged in the color of where they're going.
-- **Miss by up to 40 m,** and the villagers make the anchor fast at the nearer flag, if the rope that's
-  out reaches it. That's measured along the wind, before the near flag or past the far one, and exactly
-  40 counts. Every village does it, on every lap, even the one that you're leaving. They act only as
-  the anchor would have caught, and it's then like any other catch on that hilltop.
+- **Miss by up to 40 m,** and the villagers make the anchor fast at the nearer flag, if it's within 125 m
+  of the basket. The miss is measured along the wind, before the near flag or past the far one. Exactly
+  40 counts, and so does exactly 125. If the rope that's out is too short, they pull out the rest. Every
+  village does it, on every lap, even the one that you're leaving. They act only as the anchor would
+  have caught, and it's then like any other catch on that hilltop.
 - **Come down hard with no anchor,** and the balloon loses its warmth and lies there for five seconds.
 
 The rope takes half a second to pay out. The advice allows for that, and says "Hold now!" only while a
@@ -115,12 +108,12 @@ The rules are in site/src/rules. A day moves on only by `Day.step`, one tick at 
   0.3%. The balloon stays below every cloud.
 - **The anchor holds only where its rope reaches the ground.** While it holds, it's on the ground, and
   no further from the basket than the rope that's out. A held rope pays out by 6 m a tick, up to 125 m.
-  The anchor catches as soon as the rope reaches the ground straight below, and no sooner. It never
-  slips while it's held, and comes free and is hauled in when it's let go.
-- **The villagers take a near miss to their flag, if enough rope is out as the anchor catches.** Rope
-  that pays out afterward doesn't count, so even a miss of a few meters can go unhelped. A near miss is
-  up to 40 m outside the flags, at any village and on any lap. Every other catch is straight below the
-  basket.
+  The anchor catches as soon as that reaches the ground straight below, and no sooner. It never slips
+  while it's held, and comes free and is hauled in when it's let go.
+- **The villagers take a near miss to their flag, if that's within 125 m of the basket** as the anchor
+  catches. They pull out the rest of the rope if what's out wouldn't reach, and that's the only time
+  that it pays out faster. A near miss is up to 40 m outside the flags, at any village and on any lap.
+  Every other catch is straight below the basket.
 - **Each letter is delivered once, and only at its own hilltop.** It's collected as soon as the anchor
   holds on its sender's hilltop, and then delivered as soon as it holds on the one it's addressed to,
   and marked with that time. It moves in no other way, and no letter is lost, added or rewritten. A
@@ -172,7 +165,8 @@ These are **only tested**:
 - That a day is given 18 different letters, and which three are express. The due times and the points
   are also compared with a watcher's.
 - That a flight with no near miss is what it was before the villagers helped. Seven whole days are
-  compared, and two more up to their first near miss. That the balloon settles as usual at a flag.
+  compared, and two more up to their first near miss. Four others, in which the villagers pull out no
+  rope, are what they were before they could. That the balloon settles as usual at a flag.
 - That a shadow ends when the gauge says, wherever random presses leave the anchor.
 - Where each hop starts and ends, its track and its warmth, and which hop has each fall and delivery.
   The logbook is compared with a watcher's, for the test pilots and for random presses.

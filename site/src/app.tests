@@ -136,6 +136,7 @@ test "the help says that the villagers take the anchor after a near miss" {
   tab = open_game()
   tab.press("?")
   expect tab.has_text(role(:dialog), "40 m, and the villagers make your anchor fast")
+  expect tab.has_text(role(:dialog), "if it’s within 125 m of the basket")
 }
 
 test "the welcome fits a phone either way up, and half of its screen" {

@@ -39,7 +39,7 @@ pub view Help(on.close, children: view()) {
           "to deliver its letters and collect more. The six hills stand in a ring, so one that "
           "you miss comes round again. The envelopes under its name are those that you’re "
           "bringing, and the ones over its roofs are waiting for you. Miss by up to 40 m, and the "
-          "villagers make your anchor fast at the nearer flag, if enough rope is out to reach it."
+          "villagers make your anchor fast at the nearer flag, if it’s within 125 m of the basket."
         </span>
       </li>
       <li>

@@ -118,9 +118,11 @@ fn Balloon.work_rope(edit self, ground: Land, is_holding: Bool) {
   below = Point { x: @basket.x, y: ground.height_at(@basket.x) }
   if @grip is not none or not is_within(@rope, @basket, below) { return }
 
-  // After a near miss the villagers take the anchor to their flag, but not beyond the rope's reach.
+  // After a near miss the villagers take the anchor to their flag, if the whole rope would reach.
   flag = ground.flag_missed(below.x)
-  @grip = if flag is some(foot) and is_within(@rope, @basket, foot) { foot } else { below }
+  grip = if flag is some(foot) and is_within(rope_length, @basket, foot) { foot } else { below }
+  if not is_within(@rope, @basket, grip) { @rope = rope_length }
+  @grip = grip
 }
 
 // A trailing anchor slows the balloon and drags it lower, which is all the steering that there is.

@@ -107,6 +107,12 @@ test "a warm balloon settles at its usual mooring from either flag" {
   expect (day.balloon.basket.y - summit.y - 34 * meter).abs() < meter
 }
 
+test "a balloon whose rope was pulled out settles at that mooring too, once it’s warm" {
+  day = fly_by_clock(1, each("7:06 7:44", "7:34 8:21"), until: "12:00")
+  grip = day.balloon.grip else panic("the anchor didn't hold")
+  expect (day.balloon.basket.x - grip.x - 16 * meter).abs() < meter
+}
+
 // Where the ticket's words put an anchor that catches, found by going through every flag so far.
 fn place_to_hold(day: Day, basket: Point) -> Int {
   for lap in 0..=basket.x / lap_length {
