@@ -37,6 +37,7 @@ At anchor in shadow, on a hilltop or in a valley, the gauge gives the minute whe
 reach the balloon if you keep holding, however briefly. It says "until sunset" if it won't.
 
 P pauses, and so does leaving the window. Hold to carry on. M turns the sound off, and ? opens the help.
+On a touch screen, a second finger can tap any button in mid-hold. The sound's leaves the hold alone.
 If you deliver everything early, the rest of the day hurries by to sunset.
 
 Each date has its own hills, weather and letters, and a link such as `?day=8` chooses one. A day isn't
@@ -172,6 +173,8 @@ These are **only tested**:
   The logbook is compared with a watcher's, for the test pilots and for random presses.
 - That waiting for the shadows pays. Over 20 days, a patient test pilot beats a hasty one, and delivers
   everything on at least half.
+- That a button acts once for each tap, click or Enter, with or without another finger down. The
+  fingers are Chromium's emulated ones, and not a real phone's.
 - The page: holding, pausing, keeping each day's best and reading an old one, the instruments, the
   countdowns, which letters are called on time, the postcard, small screens and reaching each tooltip
   by Tab. Whole days are played in Chromium, and pixels of the shadows, the flags, the forecast, the
@@ -187,7 +190,8 @@ These are **only tested**:
 ## Where things are
 
 In site/src, rules/ has the game and paint/ draws it. game.stet holds the state and the clock.
-sound.stet chooses the notes, speaker.stet plays them, and the other files are the views.
+sound.stet chooses the notes, speaker.stet plays them, and the other files are the views. Draw a button
+with taps.stet's `Button`, since a plain one misses a second finger.
 
 The page uses Stet's look, icons, dialog, toasts, tooltips, shortcuts and data table. The anchor's keys
 don't go through the shortcuts widget, which hears presses but not releases. The welcome and pause

@@ -11,6 +11,7 @@ import ./paint/scene
 import ./postcard { Postcard }
 import ./sound
 import ./speaker { Speaker, WebAudio }
+import ./taps { Button }
 import ./top_bar { TopBar }
 
 with Speaker = WebAudio {}
@@ -75,6 +76,7 @@ fn keep_painting(canvas: HTMLCanvasElement) {
 view Page() {
   <main
     class="light"
+    on.mount={taps.watch_fingers()}
     on.keydown={press_key(event)}
     on.keyup={release_key(event)}
     on.pointerdown={sound.wake()}
@@ -129,8 +131,8 @@ view Paused() {
   <section class="notice airmail">
     <h2>"Paused"</h2>
     <p class="prompt">"Press and " <strong>"hold"</strong> " to carry on"</p>
-    <button on.pointerdown={event.stop_propagation()} on.click={game.start_again()}>
+    <Button on.pointerdown={event.stop_propagation()} on.press={game.start_again()}>
       "Start the day again"
-    </button>
+    </Button>
   </section>
 }

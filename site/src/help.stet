@@ -1,6 +1,7 @@
 // How to play.
 import icons { Icon }
 import widgets/dialog
+import ./taps { Button }
 
 // `children` is the list of keys.
 pub view Help(on.close, children: view()) {
@@ -65,6 +66,6 @@ pub view Help(on.close, children: view()) {
       </li>
     </ul>
     children()
-    <button class="primary" on.click={on.close()}>"Back to the balloon"</button>
+    <Button class="primary" on.press={on.close()}>"Back to the balloon"</Button>
   </dialog.Dialog>
 }

@@ -7,6 +7,7 @@ import ./paint/map { paint_panel, panel_length, panels_per_lap }
 import ./records { HopLog, Letters }
 import ./rules/calendar { Score }
 import ./rules/sun { clock_time }
+import ./taps { Button }
 
 table verdict(delivered: Int) -> Str {
   0       => "The post can wait until tomorrow"
@@ -66,13 +67,13 @@ action copy_result() {
 
 view Choices() {
   <div class="row">
-    <button class="primary" on.click={game.start_next_day()}>
+    <Button class="primary" on.press={game.start_next_day()}>
       <Icon name={icons.sunrise}/>"Fly the next day"
-    </button>
-    <button on.click={game.start_again()}>
+    </Button>
+    <Button on.press={game.start_again()}>
       <Icon name={icons.rotate_ccw}/>"Fly this day again"
-    </button>
-    <button on.click={copy_result()}><Icon name={icons.link}/>"Copy my result"</button>
+    </Button>
+    <Button on.press={copy_result()}><Icon name={icons.link}/>"Copy my result"</Button>
     if game.best is some(best) {
       <p class="best end">"Your best on this day: {describe(best)}"</p>
     }

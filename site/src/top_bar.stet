@@ -4,27 +4,28 @@ import ./game
 import ./rules/calendar { Score }
 import ./rules/sun { clock_time, sunset }
 import ./sound
+import ./taps { Button }
 
 pub view TopBar(on.help) {
   <header class="top-bar">
     <Tally/>
     <div class="tools">
       if game.phase == :playing {
-        <Tool label="Pause" on.click={game.pause()}><Icon name={icons.pause}/></Tool>
+        <Tool label="Pause" on.press={game.pause()}><Icon name={icons.pause}/></Tool>
       }
       <Tool
         label={if sound.is_muted { "Turn the sound on" } else { "Turn the sound off" }}
-        on.click={sound.toggle()}
+        on.press={sound.toggle()}
       >
         <Icon name={if sound.is_muted { icons.volume_x } else { icons.volume_2 }}/>
       </Tool>
-      <Tool label="How to fly" on.click={on.help()}><Icon name={icons.circle_question_mark}/></Tool>
+      <Tool label="How to fly" on.press={on.help()}><Icon name={icons.circle_question_mark}/></Tool>
     </div>
   </header>
 }
 
-view Tool(label: Str, children: view(), ...button) {
-  <button class="icon" aria-label={label} data-tip={label} ...>children()</button>
+view Tool(label: Str, on.press, children: view()) {
+  <Button class="icon" aria-label={label} data-tip={label} on.press={on.press()}>children()</Button>
 }
 
 view Tally() {
