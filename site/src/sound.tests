@@ -1,5 +1,5 @@
 import test_tabs { css, wait }
-import ./playing { Session, open_game }
+import ./playing { Session, clock, open_game }
 import ./rules/day { Day }
 import ./rules/pilots { Masher, Pilot }
 import ./speaker { State }
@@ -244,4 +244,51 @@ test "a near miss has the notes of any other catch, and a wider one has only the
   session.shrink()
   session.follow(times, until: "7:50")
   expect pitches() == [low_note, letter_notes[0]][..due]
+}
+
+test "with storage full, the sound goes off with no notice, and the anchor’s button still works" {
+  set_time_limit(5m)
+  (width, height, is_touch) = each((390, 800, true), (844, 390, true), (1280, 800, false))
+  tab = open_game(address: "/?day=8")
+  tab.resize(width, height)
+  tab.set_storage_full(true)
+  wait(100ms)
+  for (is_down, minutes) in [(true, 1), (false, 36), (true, 4)] {
+    button = tab.bounding_box(css(".anchor"))
+    (x, y) = (button.width / 2.0, button.height / 2.0)
+    if is_touch {
+      if is_down { tab.finger_down(css(".anchor"), x, y) } else { tab.finger_up() }
+    } else {
+      tab.point_at(css(".anchor"), x, y)
+      if is_down { tab.pointer_down() } else { tab.pointer_up() }
+    }
+
+    for _ in 0..minutes {
+      wait(250ms)
+      if clock(tab) != "7:10" { continue }
+      if is_touch { tab.tap("Turn the sound off") } else { tab.press("m") }
+      expect tab.is_visible("Turn the sound on") and not tab.screen().contains("save")
+    }
+  }
+
+  expect tab.texts(css(".delivered, .points")) == ["1 of 18", "1 point"] and pitches() == []
+  tab.resize(320, 480)
+  wait(3m)
+  expect tab.texts(css(".best"))
+    == ["Your best on this day: 1 point with 1 letter by 7:40", "This browser wouldn’t save it."]
+}
+
+test "a choice of sound that can’t be saved lasts for the visit, whichever was saved before" {
+  set_time_limit(3m)
+  was_muted = each(false, true)
+  tab = open_game()
+  tab.store(:local, "muted", "{was_muted}")
+  tab.set_storage_full(true)
+  for is_muted in [not was_muted, was_muted, not was_muted] {
+    tab.press("m")
+    tab.hide()
+    tab.show()
+    wait(1s)
+    expect tab.is_visible("Turn the sound on") == is_muted and not tab.screen().contains("save")
+  }
 }
