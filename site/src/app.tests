@@ -178,6 +178,20 @@ test "Tab brings up every tooltip on the page, whether or not the day is under w
   expect tips.size == count > 0
 }
 
+test "no tooltip covers the anchor’s button" {
+  set_time_limit(3m)
+  tab = open_game()
+  tab.key_down("space")
+  for (width, height) in [(320, 320), (390, 800), (768, 1024), (568, 320), (1280, 720)] {
+    tab.resize(width, height)
+    for place in 1..=6 {
+      tab.hover(css(".mailbag li:nth-child({place})"))
+      wait(500ms)
+      expect not tab.bounding_box(role(:tooltip)).overlaps(tab.bounding_box(css(".anchor")))
+    }
+  }
+}
+
 test "the controls fit a phone either way up, half of its screen, and a tablet" {
   set_time_limit(3m)
   (width, height) = each(
