@@ -9,7 +9,7 @@ It's written in Stet, whose pages are experimental. It has only been tried in Ch
 
     stet run --watch    # serves it at http://127.0.0.1:8080
     stet prove          # proves the claims
-    stet test           # runs the tests, which need Chromium and Node 22.15 or later
+    stet test --scripts # runs the tests, which need Chromium and Node 22.15 or later
 
 ## How to play
 
@@ -62,7 +62,7 @@ A delivered letter scores 1 point, or 3 if it's express and on time, so a perfec
 Your best for each day is kept in the browser: the most points, then the most letters, and then the
 earliest last delivery. One from before there were express letters counts 1 point a letter. It's saved
 at each hilltop, so it counts even if you leave before sunset. A flight doesn't survive a reload. Only
-the best score does.
+the best score does. If the browser won't save it, the postcard says so.
 
 ## What's in view
 
@@ -75,13 +75,15 @@ or lets go, or when an express letter comes aboard.
 The sky keeps at least 180 pixels of height, so a very low window loses the bottom of the dock: under
 about 280 pixels, or 320 if it's less than 560 wide. In the lowest skies, a delivery's message lies over
 the top bar for its five seconds. The welcome and pause cards can cover the scene on a small phone or
-in a low window, but only while the day stands still.
+in a low window, but only while the day stands still. While it runs, no message covers the anchor's
+button, whatever the browser refuses.
 A cloud's puffs only roughly fill its outline. The shadow is what counts.
 
 ## The sound
 
 There's one low note when the anchor catches, three falling notes for a cold landing, and one note for
-each letter delivered. With the sound off no note starts, and turning it off cuts short a tune.
+each letter delivered. With the sound off no note starts, and turning it off cuts short a tune. The choice
+is kept in the browser. If that won't save it, it lasts for the visit, with no notice.
 
 Your first press or release opens the audio, and a later one wakes it if the browser has put it to
 sleep. Notes that were due while it slept are dropped. A browser with no audio plays on in silence.
@@ -175,6 +177,8 @@ These are **only tested**:
   everything on at least half.
 - That a button acts once for each tap, click or Enter, with or without another finger down. The
   fingers are Chromium's emulated ones, and not a real phone's.
+- That no toast, tooltip or notice covers the anchor's button, with storage blocked or full, the
+  clipboard refused or the audio failing.
 - The page: holding, pausing, keeping each day's best and reading an old one, the instruments, the
   countdowns, which letters are called on time, the postcard, small screens and reaching each tooltip
   by Tab. Whole days are played in Chromium, and pixels of the shadows, the flags, the forecast, the
@@ -192,6 +196,8 @@ These are **only tested**:
 In site/src, rules/ has the game and paint/ draws it. game.stet holds the state and the clock.
 sound.stet chooses the notes, speaker.stet plays them, and the other files are the views. Draw a button
 with taps.stet's `Button`, since a plain one misses a second finger.
+
+The scripts in test/ play the built page in Chromium, with settings that Stet's test tabs don't have.
 
 The page uses Stet's look, icons, dialog, toasts, tooltips, shortcuts and data table. The anchor's keys
 don't go through the shortcuts widget, which hears presses but not releases. The welcome and pause

@@ -49,6 +49,11 @@ main {
 .toast { background: var(--paper) }
 .toast button { display: none }
 
+/* Stet's own notices would be at the foot of the window, on the anchor's button. */
+#notices { inset: 3.5rem 1rem auto; pointer-events: none }
+#notices button { pointer-events: auto }
+body:has(> #notices > p) { padding-bottom: 0 }
+
 .airmail {
   border: 7px solid transparent;
   border-radius: 6px;

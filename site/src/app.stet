@@ -1,5 +1,6 @@
 // The page: the sky, the controls around it, and the keys.
 import browser
+import widgets/floating
 import widgets/shortcuts
 import widgets/toasts
 import widgets/tooltips
@@ -106,7 +107,8 @@ view Page() {
       <Help on.close={@is_help_open = false}><shortcuts.Sheet commands={commands}/></Help>
     }
     <toasts.ToastList/>
-    <tooltips.Tooltips/>
+    // Below a pouch, a tooltip could cover the anchor's button.
+    <tooltips.Tooltips placement={floating.Placement { side: :top, align: :center }}/>
   </main>
 }
 

@@ -41,7 +41,7 @@ pub var lag = 0.0
 
 pub live is_holding = not @holders.is_empty()
 
-// The notice of a failed save would cover the anchor's button, so the postcard says it instead.
+// The notice of a failed save would interrupt the flight, so the postcard says it instead.
 live scores = storage.slot("scores", Scores {}, shows_notice: false)
 pub live best = @scores.value.best_by_day.get(@number)
 pub live is_best_unsaved = @scores.has_failed

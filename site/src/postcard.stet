@@ -61,7 +61,8 @@ action copy_result() {
   if await Clipboard.write("{summary} {link}") {
     toasts.show("Copied, with a link to the same sky.", kind: :success)
   } else {
-    toasts.show("This browser wouldn’t copy it.", kind: :error)
+    // Errors aren't limited to three at once, and could pile up over the next flight's dock.
+    toasts.show("This browser wouldn’t copy it.")
   }
 }
 

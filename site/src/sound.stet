@@ -5,7 +5,8 @@ import ./speaker { Note, Speaker }
 // A pentatonic scale, so that any number of letters makes a tune.
 const scale = [523.25, 659.25, 783.99, 880.0, 1046.5, 1318.5]
 
-live muted = storage.slot("muted", false)
+// If the choice can't be saved, it still lasts for this visit, which is no reason to interrupt.
+live muted = storage.slot("muted", false, shows_notice: false)
 pub live is_muted = @muted.value
 
 pub fn toggle() { @muted.set(not @is_muted) }
