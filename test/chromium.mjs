@@ -33,6 +33,12 @@ function takeOverFrames() {
   };
 }
 
+// So does this. A toast then stays up while it's measured, however slow the machine is.
+function keepToastsUp() {
+  const setTimer = setTimeout;
+  window.setTimeout = (callback, delay) => setTimer(callback, delay > 1000 ? 600_000 : delay);
+}
+
 class Page {
   constructor(send, origin) {
     this.send = send;
@@ -115,7 +121,7 @@ class Page {
 
   // What's on the screen, as a function that gives the red, green and blue at a place.
   async look() {
-    const { data } = await this.send("Page.captureScreenshot");
+    const { data } = await this.send("Page.captureScreenshot", { optimizeForSpeed: true });
     const { width, pixels } = await this.run(async data => {
       const picture = await createImageBitmap(new Blob([Uint8Array.from(atob(data), c => c.charCodeAt(0))]));
       const { width, height } = picture, pen = new OffscreenCanvas(width, height).getContext("2d");
@@ -164,6 +170,7 @@ export async function withPage(preferences, use) {
     const page = new Page((method, params) => send(method, params, sessionId), `http://127.0.0.1:${server.address().port}`);
     await page.send("Page.enable");
     await page.beforeEachLoad(takeOverFrames);
+    await page.beforeEachLoad(keepToastsUp);
     await use(page);
   } finally {
     send("Browser.close");

@@ -95,3 +95,86 @@ for (const theme of ["dark", "light"]) {
       assert.ok(standsOut(color(map.left + 5, map.top + 5), [0x2b, 0x28, 0x38]));
     }));
 }
+
+// Whatever hides the scene in the usual colors, or nearly does, hides it wholly in forced ones.
+async function leaks(page, theme) {
+  const differenceIn = async theme => {
+    await setColors(page, theme);
+    const [overBlack, overWhite] = await lookOverPlainScenes(page);
+    return (x, y) => difference(overBlack(x, y), overWhite(x, y));
+  };
+  const usual = await differenceIn("none"), forced = await differenceIn(theme);
+  for (let y = 4; y < 716; y += 4) {
+    for (let x = 4; x < 1276; x += 4) {
+      const isCovered = [-4, 4].every(across => [-4, 4].every(down => usual(x + across, y + down) < 32));
+      if (isCovered && forced(x, y) > 0) return [`the scene shows through at ${x}, ${y}`];
+    }
+  }
+
+  return [];
+}
+
+// Whatever has no words, and is seen only by its background, is still seen in forced colors.
+async function lostMarks(page, theme) {
+  await setColors(page, "none");
+  const marks = await page.run(() => {
+    const top = document.querySelector("dialog") ?? document.querySelector("main");
+    return [...top.querySelectorAll("*")].flatMap((element, index) => {
+      element.dataset.place = `${top.tagName}${index}`;
+      return ["", "::before", "::after"].flatMap(part => {
+        const { content, backgroundColor, backgroundImage } = getComputedStyle(element, part);
+        const isWordless = part ? content === '""' : element.textContent === "" && !element.children.length;
+        const isPainted = backgroundImage !== "none" || backgroundColor !== "rgba(0, 0, 0, 0)";
+        const { x, y, width, height, bottom } = element.getBoundingClientRect();
+        if (!isWordless || !isPainted || width * height === 0 || bottom > innerHeight) return [];
+        const name = `${element.localName}.${element.classList[0] ?? ""}${part}`;
+        return { name, selector: `[data-place=${element.dataset.place}]${part}`, x, y, width, height };
+      });
+    });
+  });
+
+  await setColors(page, theme);
+  const shown = await page.look(), lost = [];
+  for (const mark of marks) {
+    await page.run(it => {
+      document.adoptedStyleSheets = [new CSSStyleSheet()];
+      document.adoptedStyleSheets[0].insertRule(`${it} { visibility: hidden }`);
+    }, mark.selector);
+    const hidden = await page.look();
+    let isSeen = false;
+    for (let y = mark.y; y < Math.min(mark.y + mark.height + 12, 720); y++) {
+      for (let x = mark.x; x < mark.x + mark.width; x++) isSeen ||= standsOut(shown(x, y), hidden(x, y));
+    }
+
+    if (!isSeen) lost.push(`${mark.name} can't be seen`);
+  }
+
+  await page.run(() => void (document.adoptedStyleSheets = []));
+  return lost;
+}
+
+test("on every screen, forced colors leave each card opaque and each mark visible", () =>
+  withPage({}, async page => {
+    await page.resize(1280, 720);
+    await page.open(8);
+    const screens = {
+      welcome: async () => {},
+      flight: () => flyToBellcombe(page),
+      pause: () => page.key("p", true),
+      help: () => page.key("?", true),
+      postcard: async () => {
+        await page.run(() => document.querySelector("dialog .primary").click());
+        await holdUntilSunset(page);
+      },
+    };
+    const faults = [];
+    for (const [screen, reach] of Object.entries(screens)) {
+      await reach();
+      for (const theme of ["dark", "light"]) {
+        const found = [...await leaks(page, theme), ...await lostMarks(page, theme)];
+        faults.push(...found.map(fault => `${screen}, ${theme}: ${fault}`));
+      }
+    }
+
+    assert.deepEqual([...new Set(faults)], []);
+  }));

@@ -59,10 +59,6 @@ test("refusals to copy don't pile up over the next flight's button", () =>
     await page.beforeEachLoad(() => {
       navigator.clipboard.writeText = () => Promise.reject(new DOMException("", "NotAllowedError"));
       document.execCommand = () => false;
-
-      // However slow this machine is, the toasts are still up when they're measured.
-      const setTimer = setTimeout;
-      window.setTimeout = (callback, delay) => setTimer(callback, delay > 1000 ? 600_000 : delay);
     });
     await page.resize(320, 320);
     await page.open(8);
