@@ -79,6 +79,9 @@ in a low window, but only while the day stands still. While it runs, no message 
 button, whatever the browser refuses.
 A cloud's puffs only roughly fill its outline. The shadow is what counts.
 
+With forced colors, as in a high contrast theme, the instruments take the theme's colors, and every card
+hides what's behind it. The scene, the map and the map's key keep their own colors.
+
 ## The sound
 
 There's one low note when the anchor catches, three falling notes for a cold landing, and one note for
@@ -179,6 +182,8 @@ These are **only tested**:
   fingers are Chromium's emulated ones, and not a real phone's.
 - That no toast, tooltip or notice covers the anchor's button, with storage blocked or full, the
   clipboard refused or the audio failing.
+- That the instruments and the map's key can be seen with forced colors, and that the cards are opaque.
+  The screen is read back in Chromium's emulated light and dark themes, at 1280 by 720.
 - The page: holding, pausing, keeping each day's best and reading an old one, the instruments, the
   countdowns, which letters are called on time, the postcard, small screens and reaching each tooltip
   by Tab. Whole days are played in Chromium, and pixels of the shadows, the flags, the forecast, the

@@ -114,3 +114,8 @@ body:has(> #notices > p) { padding-bottom: 0 }
 @media (height < 20rem), (height < 24rem) and (not (35rem <= width < 72rem)) {
   .toasts { --toasts-inset: 0 auto auto 0.25rem }
 }
+
+/* Forced colors remove gradients, which would leave a card with no paper. */
+@media (forced-colors: active) {
+  .airmail { background: Canvas }
+}

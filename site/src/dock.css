@@ -72,11 +72,12 @@ p { margin: 0 }
 }
 
 .float-mark {
+  --mark-height: 1.2rem;
   position: absolute;
   top: -0.15rem;
   padding-top: 1.15rem;
   translate: -50%;
-  background: linear-gradient(var(--ink) 0 0) top / 2px 1.2rem no-repeat;
+  background: linear-gradient(var(--ink) 0 0) top / 2px var(--mark-height) no-repeat;
   color: var(--faded-ink);
   font-size: 0.75rem;
 }
@@ -162,9 +163,27 @@ li.waiting::after {
   .gauge { padding-bottom: 0.8rem; font-size: 0.8rem }
   .gauge p { line-height: 1.25 }
   .scale { height: 0.6rem; margin-top: 0.15rem }
-  .float-mark { padding-top: 0.75rem; background-size: 2px 0.85rem; line-height: 1 }
+  .float-mark { --mark-height: 0.85rem; padding-top: 0.75rem; line-height: 1 }
   .anchor { height: 2.1rem; font-size: 0.85rem }
   ul { gap: 0.25rem }
   li { height: 1.6rem; font-size: 0.8rem }
   li.waiting::after { bottom: -0.6rem }
+}
+
+/* Forced colors repaint every background that isn't one of the theme's own colors. */
+@media (forced-colors: active) {
+  .anchor { border: 1px solid }
+  .scale { outline: 1px solid; background: CanvasText }
+  .unfilled { background: Canvas }
+
+  /* The mark has a margin of paper, so that it shows on the bar's full part too. */
+  .float-mark {
+    forced-color-adjust: none;
+    background-image: linear-gradient(to right, Canvas 2px, CanvasText 0 4px, Canvas 0);
+    background-size: 6px var(--mark-height);
+    color: CanvasText;
+  }
+
+  li.filled { border-style: solid }
+  li.waiting::after { background: CanvasText }
 }

@@ -76,3 +76,10 @@ figcaption > span { display: flex; align-items: center; gap: 0.4rem }
 @media (width < 36rem) {
   .panels { grid-template-columns: 1fr }
 }
+
+/* The map is painted in its own colors whatever the theme, so it keeps its paper and its key. */
+@media (forced-colors: active) {
+  .panels, .warmth-key, .bolt { forced-color-adjust: none }
+  .panels { background: var(--paper) }
+  .warmth-key { outline: 1px solid CanvasText }
+}

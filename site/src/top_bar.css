@@ -36,3 +36,11 @@
   .tally { position: relative; gap: 0.2rem; padding: 0 0.6rem; font-size: 0.75rem }
   .tally progress { position: absolute; bottom: 0.3rem; width: 4.5ch; height: 0.2rem }
 }
+
+@media (forced-colors: active) {
+  .tally, .tools button { background: Canvas }
+  progress { appearance: none; outline: 1px solid CanvasText; background: Canvas }
+  progress::-webkit-progress-bar { background: Canvas }
+  progress::-webkit-progress-value { background: CanvasText }
+  progress::-moz-progress-bar { background: CanvasText }
+}
