@@ -69,7 +69,8 @@ test "22 m past the village that’s being left is a shuffle, and 41 m past is a
   at_flag = flown(8, "7:01 7:07", "7:10").tab
   expect at_flag.has_text(css(".advice"), "Anchored at Applegarth.")
   wait(3m)
-  expect at_flag.is_visible("You stayed at anchor all day.")
+  expect at_flag.is_visible("You never left Applegarth.")
+  expect at_flag.texts(css("h1")) == ["The post can wait until tomorrow"]
   at_flag.close()
 
   on_slope = flown(8, "7:01 7:08", "7:10").tab

@@ -114,7 +114,7 @@ test "after a single hop, the postcard accounts for every letter, and fits a sma
   session.play_until(:patient, day => day.anchored_at() == :bellcombe)
   wait(3m)
   tab = session.tab
-  expect tab.texts(css("h1")) == ["A few happy doorsteps"]
+  expect tab.texts(css("h1")) == ["One happy doorstep"]
   expect tab.texts(css(".stamp")) == ["1 of 18 delivered"]
   expect tab.texts(css(".points")) == ["3 points"]
 
@@ -136,6 +136,19 @@ test "after a single hop, the postcard accounts for every letter, and fits a sma
     "I scored 3 points with 1 letter by 7:47 on day 1 of Mail by Sunshine. http"
   )
   expect copied.ends_with("/?day=1")
+}
+
+test "the heading is “One happy doorstep” for one letter, and “A few” for two" {
+  set_time_limit(5m)
+  (times, heading, stamp) = each(
+    ("7:01 7:30", "One happy doorstep", "1 of 18 delivered"),
+    ("7:01 7:37 7:45 7:46 7:50 8:30", "A few happy doorsteps", "2 of 18 delivered"),
+  )
+  var session = Session(8)
+  session.shrink()
+  session.follow(times)
+  wait(1s)
+  expect session.tab.texts(css("h1, .stamp")) == [heading, stamp]
 }
 
 test "an empty bag hurries the sunset, sets a new best, and leads on to the next day" {
@@ -178,7 +191,8 @@ test "a best is kept for its own day, after a reload, and beside the other days�
     wait(181s)
     expect tab.texts(css(".stamp")) == ["0 of 18 delivered"]
     expect tab.texts(css(".points")) == ["0 points"]
-    expect tab.is_visible("You stayed at anchor all day.")
+    expect tab.is_visible("You never left Applegarth.")
+    expect tab.texts(css("h1")) == ["The post can wait until tomorrow"]
     expect tab.texts(css(".best")) == ["Your best on this day: {best}"]
     tab.click("Fly the next day")
   }
