@@ -138,6 +138,16 @@ test "after a single hop, the postcard accounts for every letter, and fits a sma
   expect copied.ends_with("/?day=1")
 }
 
+test "whatever is delivered, the heading says nothing untrue of how many" {
+  for delivered in 0..=18 {
+    heading = verdict(delivered)
+    if heading.contains("few") or heading.contains("doorsteps") { expect delivered > 1 }
+    expect heading.contains("can wait") == (delivered == 0)
+    expect heading.starts_with("One ") == (delivered == 1)
+    expect heading.contains("Not a letter left") == (delivered == 18)
+  }
+}
+
 test "the heading is “One happy doorstep” for one letter, and “A few” for two" {
   set_time_limit(5m)
   (times, heading, stamp) = each(

@@ -38,6 +38,8 @@ pub type Day {
   }
   // The hops' deliveries add up to the number on the stamp.
   claim deliveries(@logbook) == @mail.delivered_count()
+  // The first hop leaves from home.
+  claim if @logbook.finished.is_empty() { @logbook.current.from == home }
 
 pub fn Day.new(take world: World, take mail: Mail) -> Day {
   proved require every letter in mail.letters { letter.stage == :waiting }
@@ -243,6 +245,19 @@ pub fn Day.step(edit self, is_holding: Bool) {
     cold_landings(@logbook) == cold_landings(old @logbook) + [@balloon.basket]
   } else {
     cold_landings(@logbook) == cold_landings(old @logbook)
+  }
+
+  // The postcard says that a player with no hops never left home. Anchoring on any other hilltop
+  // leaves a hop for good, and a day with none ends at anchor at home.
+  claim every village: Village {
+    if is_daytime and village != home and is_anchored_on(self, village) {
+      not @logbook.finished.is_empty()
+    }
+  }
+
+  claim @logbook.finished.size >= old @logbook.finished.size
+  claim if is_daytime and @tick == sunset and @logbook.hops().is_empty() {
+    is_anchored_on(self, home)
   }
 
   if @is_over() { return }

@@ -45,7 +45,7 @@ fn Hop.extend(edit self, tick: Tick, balloon: Balloon) {
 }
 
 pub type Logbook { pub readonly finished: List<Hop>, pub readonly current: Hop }
-  claim @current.arrival is none
+  claim @current.arrival is none and not @current.track.is_empty()
 
 pub fn Logbook.new(village: Village, balloon: Balloon) -> Logbook {
   Logbook { finished: [], current: Hop(village, 0, balloon) }
