@@ -101,7 +101,7 @@ since you let go. Then the hop is under way, from the letting go that led to the
 on that hilltop is a stop too.
 
 A hop's row covers its stops, in its time, its warmth and its cold landings. The map shows its track,
-and a cross for each fall.
+and a cross for each fall. With no hops, the postcard says "You never left Applegarth."
 
 ## The rules that it keeps
 
@@ -136,6 +136,7 @@ The rules are in site/src/rules. A day moves on only by `Day.step`, one tick at 
 - **Every cold landing is in exactly one hop,** at the place where it happened, whatever is pressed
   afterward. The hops list none that didn't happen.
 - **The hops' deliveries add up to the number of letters delivered.**
+- A day with no hops has anchored on no other hilltop, and ends at anchor in Applegarth.
 - The basket never passes into a hill, and nothing changes after sunset.
 
 These are proved too:

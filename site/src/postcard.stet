@@ -11,7 +11,8 @@ import ./taps { Button }
 
 table verdict(delivered: Int) -> Str {
   0       => "The post can wait until tomorrow"
-  1..=5   => "A few happy doorsteps"
+  1       => "One happy doorstep"
+  2..=5   => "A few happy doorsteps"
   6..=11  => "A fair day’s round"
   12..=17 => "The talk of the hilltops"
   else    => "Not a letter left in the bag"

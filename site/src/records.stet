@@ -7,7 +7,7 @@ import ./rules/balloon { percent }
 import ./rules/logbook { Hop }
 import ./rules/mail { Letter }
 import ./rules/sun { clock_time, minute_text }
-import ./rules/village { Village }
+import ./rules/village { Village, home }
 
 pub view Letters(letters: [Letter]) {
   <h2>"The letters"</h2>
@@ -73,5 +73,5 @@ pub view HopLog(hops: [Hop]) {
   live log = data_table.table(@rows, row => copy row.route, @columns)
 
   <h2>"The hops"</h2>
-  <data_table.Table table={@log} label="The hops" empty="You stayed at anchor all day."/>
+  <data_table.Table table={@log} label="The hops" empty="You never left {home.title}."/>
 }
