@@ -57,7 +57,8 @@ An express envelope is gold, with a bolt. The welcome card gives the three route
 listed soonest first, in the dock or, in a wide window, beside the clock. One turns red, with an alarm
 clock, from 15 minutes left until it's late. On the map, only those that came on time keep their bolt.
 
-A delivered letter scores 1 point, or 3 if it's express and on time, so a perfect day is 24.
+A delivered letter scores 1 point, or 3 if it's express and on time, so a perfect day is 24. The weather
+can put a deadline out of reach, so not every day allows 24.
 
 Your best for each day is kept in the browser: the most points, then the most letters, and then the
 earliest last delivery. One from before there were express letters counts 1 point a letter. It's saved
