@@ -37,7 +37,9 @@ At anchor in shadow, on a hilltop or in a valley, the gauge gives the minute whe
 reach the balloon if you keep holding, however briefly. It says "until sunset" if it won't.
 
 P pauses, and so does leaving the window. Hold to carry on. M turns the sound off, and ? opens the help.
-On a touch screen, a second finger can tap any button in mid-hold. The sound's leaves the hold alone.
+On a touch screen, a second finger can tap any button in mid-hold. The sound's button leaves the hold
+alone, and Pause and the help stop the day until you press afresh.
+
 If you deliver everything early, the rest of the day hurries by to sunset.
 
 Each date has its own hills, weather and letters, and a link such as `?day=8` chooses one. A day isn't
