@@ -121,6 +121,8 @@ class Page {
 
   // What's on the screen, as a function that gives the red, green and blue at a place.
   async look() {
+    // A button or a toast could otherwise be caught halfway through a fade.
+    await this.run(() => document.getAnimations().forEach(it => it.finish()));
     const { data } = await this.send("Page.captureScreenshot", { optimizeForSpeed: true });
     const { width, pixels } = await this.run(async data => {
       const picture = await createImageBitmap(new Blob([Uint8Array.from(atob(data), c => c.charCodeAt(0))]));
