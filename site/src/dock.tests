@@ -1,5 +1,5 @@
-import test_tabs { becomes_true, css, role, wait }
-import ./playing { Session, open_game }
+import test_tabs { css, role, wait }
+import ./playing { Session, clock, open_game }
 
 with test_tabs
 
@@ -23,10 +23,7 @@ test "the instruments follow a hop from Applegarth to Bellcombe" {
   expect tab.texts(css(".delivered")) == ["1 of 18"]
 
   // Catching the same hilltop again delivers nothing more.
-  tab.key_up("space")
-  wait(250ms)
-  tab.key_down("space")
-  wait(1s)
+  session.follow("7:48 7:49", until: "7:53")
   expect tab.has_text(css(".advice"), "Anchored at Bellcombe.")
   expect tab.texts(css(".delivered")) == ["1 of 18"] and tab.count(css(".toast")) == 1
   expect tab.texts(css(".points")) == ["3 points"]
@@ -34,10 +31,12 @@ test "the instruments follow a hop from Applegarth to Bellcombe" {
 
 test "the gauge shows the warmth, what it takes to float, and whether the sun is out" {
   var session = Session(1)
+  session.resize(1280, 800)
   tab = copy session.tab
   for (is_sunlit, words) in [(true, "In sunshine"), (false, "In shadow")] {
-    earliest = session.day.tick + 100
-    session.play_until(:hasty, day => day.tick > earliest and day.is_sunlit() == is_sunlit)
+    earliest = session.time_in(11)
+    session.play_until(:hasty, day => clock_time(day.tick) == earliest)
+    session.play_until(:hasty, day => day.is_sunlit() == is_sunlit)
     craft = session.day.balloon
     expect tab.texts(css(".sunshine")) == [words]
     expect tab.texts(css(".warmth")) == ["{craft.warmth / 1000}% warm"]
@@ -50,12 +49,15 @@ test "the gauge shows the warmth, what it takes to float, and whether the sun is
 }
 
 test "“Hold now!” stands out, and a player who obeys it gets the letter delivered" {
-  tab = Session(1).tab
+  var session = Session(1)
+  tab = copy session.tab
   expect tab.count(css(".advice.urgent")) == 0
-  tab.key_up("space")
-  expect becomes_true(30s, () => tab.texts(css(".advice.urgent")) == ["Over Bellcombe. Hold now!"])
-  tab.key_down("space")
-  wait(1s)
+  while tab.texts(css(".advice.urgent")) != ["Over Bellcombe. Hold now!"] {
+    expect clock(tab) != "9:00"
+    session.follow("7:00", until: session.time_in(1))
+  }
+
+  session.hold_until(session.time_in(4))
   expect tab.texts(css(".delivered")) == ["1 of 18"] and tab.count(css(".advice.urgent")) == 0
 }
 
@@ -70,7 +72,6 @@ test "the keyboard can find out what a village’s pouch means" {
 test "at anchor in shadow, the gauge says when the sun will be back" {
   set_time_limit(5m)
   var session = Session(8)
-  session.shrink()
   for (time, words) in [
     ("7:30", "In shadow until 7:49"),
     ("7:48", "In shadow until 7:49"),
@@ -78,7 +79,7 @@ test "at anchor in shadow, the gauge says when the sun will be back" {
     ("8:30", "In shadow until 8:52"),
     ("18:40", "In shadow until sunset"),
   ] {
-    session.follow("", until: time)
+    session.hold_until(time)
     expect session.tab.texts(css(".sunshine")) == [words]
   }
 
@@ -93,11 +94,11 @@ test "at anchor in shadow, the gauge says when the sun will be back" {
 }
 
 test "a day that starts in shadow says until when, each time that it’s started" {
-  tab = open_game()
+  var session = Session(1)
+  tab = copy session.tab
   expect tab.texts(css(".sunshine")) == ["In shadow until 7:12"]
-  tab.key_down("space")
-  wait(8s)
-  tab.press("p")
+  session.hold_until("7:32")
+  session.pause()
   tab.click("Start the day again")
   expect tab.texts(css(".sunshine")) == ["In shadow until 7:12"]
 }
@@ -105,13 +106,12 @@ test "a day that starts in shadow says until when, each time that it’s started
 test "at anchor, a cold balloon is told to warm up only once the sun is on it" {
   set_time_limit(3m)
   var session = Session(1)
-  session.shrink()
   for (time, light, plan) in [
     ("8:00", "In shadow", "Let go when the dots cross the valley."),
     ("8:15", "In shadow", "Too cold to float. Hold on."),
     ("8:19", "In sunshine", "Hold on and warm up."),
   ] {
-    session.follow("", until: time)
+    session.hold_until(time)
     expect session.tab.has_text(css(".sunshine"), light)
     expect session.tab.texts(css(".advice")) == ["Anchored at Applegarth. {plan}"]
   }

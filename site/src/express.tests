@@ -23,7 +23,6 @@ test "the welcome gives the day’s three routes and their allowances" {
 test "a letter is urgent from 15 minutes left, and leaves the list when it’s delivered" {
   set_time_limit(3m)
   var session = Session(1)
-  session.shrink()
   tab = copy session.tab
   expect countdowns(tab) == ["Bellcombe due 8:00 · 60 min left"]
   session.follow("7:12 7:38", until: "7:44")
@@ -38,7 +37,6 @@ test "a letter is urgent from 15 minutes left, and leaves the list when it’s d
 test "a letter is listed once it’s collected, and is late only after its due minute" {
   set_time_limit(3m)
   var session = Session(8)
-  session.shrink()
   sky = session.tab.bounding_box(css("#sky"))
   for (time, shown) in [
     ("7:39", ""),
@@ -58,10 +56,7 @@ test "a letter is listed once it’s collected, and is late only after its due m
 // The first letter is from Applegarth to Bellcombe, which this flight passes.
 test "three letters are listed soonest first, and can be read in any window" {
   set_time_limit(5m)
-  var session = Session(7)
-  session.shrink()
-  session.follow("7:38 11:09 11:10 11:31 11:49 11:52 12:16 13:02", until: "13:03")
-  tab = session.tab
+  tab = Session(7, "7:38 11:09 11:10 11:31 11:49 11:52 12:16 13:02", until: "13:03").tab
   expect countdowns(tab) == [
     "Bellcombe due 8:00 · late",
     "Four Sails due 14:09 · 66 min left",

@@ -1,7 +1,6 @@
 import test_tabs { BrowserTab, TestColor, css, wait }
-import ./playing { Session, clock, play_whole_day }
+import ./playing { Session, clock }
 import ./rules/land { Point, lap_length, meter }
-import ./rules/pilots { fly_by_clock }
 import ./rules/sun { clock_time }
 
 with test_tabs
@@ -22,8 +21,10 @@ fn has_cross(tab: BrowserTab, point: Point) -> Bool {
 
 test "the map shows where the balloon went, how warm it was, and what it delivered" {
   set_time_limit(5m)
-  session = play_whole_day(1, :hasty)
-  (tab, day) = (session.tab, session.day)
+  var session = Session(1)
+  session.play_until(:hasty, day => day.is_over())
+  session.resize(1280, 800)
+  (tab, day) = (copy session.tab, copy session.day)
   expect tab.texts(css(".stamp")) == ["{day.mail.delivered_count()} of 18 delivered"]
 
   hops = day.logbook.finished
@@ -56,7 +57,7 @@ test "the map shows where the balloon went, how warm it was, and what it deliver
   expect tab.has_text(css("tbody tr:last-child"), "9. Castle Crag into the dusk")
 
   // Someone who's still working the anchor doesn't dismiss the postcard.
-  if session.is_holding { tab.key_up("space") }
+  session.let_go()
   tab.press("space")
   tab.click("Fly this day again")
   expect clock(tab) == "7:00" and tab.texts(css(".delivered")) == ["0 of 18"]
@@ -64,24 +65,18 @@ test "the map shows where the balloon went, how warm it was, and what it deliver
 
 test "a fall on the first hilltop has its row and its cross, though the anchor catches there" {
   set_time_limit(5m)
-  session = Session(1)
-  session.shrink()
-  tab = session.tab
-  wait(17s)
-  tab.key_up("space")
-  wait(2s)
-  expect clock(tab) == "8:16" and tab.is_visible("You came down cold. Shaking out the balloon…")
-  tab.key_down("space")
-  wait(3m)
-  tab.resize(1280, 800)
-  wait(1s)
+  var session = Session(1, "8:08", until: "8:16")
+  tab = copy session.tab
+  expect tab.is_visible("You came down cold. Shaking out the balloon…")
+  session.hold_until("19:00")
+  session.resize(1280, 800)
 
   expect tab.texts(css("tbody tr")) == ["1. Applegarth into the dusk 8:08 to sunset 0–97% 1 0"]
   summit = session.day.world.land.summit(:applegarth)
   expect has_cross(tab, Point { ..summit, x: summit.x + 41 * meter })
 
   // The hop's number is above the balloon, where there would otherwise be nothing.
-  basket = fly_by_clock(1, "8:08 8:16").balloon.basket
+  basket = session.day.balloon.basket
   var inked = 0
   for offset in -70..70 by 3 {
     color = map_color(tab, Point { x: basket.x + offset * meter, y: basket.y + 130 * meter })
@@ -93,11 +88,8 @@ test "a fall on the first hilltop has its row and its cross, though the anchor c
 
 test "after a near miss, the map has the anchor at the flag, and not over the slope" {
   set_time_limit(5m)
-  var session = Session(8)
-  session.shrink()
-  session.follow("7:01 7:30")
-  session.tab.resize(1280, 800)
-  wait(1s)
+  var session = Session(8, "7:01 7:30", until: "19:00")
+  session.resize(1280, 800)
   summit = session.day.world.land.summit(:bellcombe)
   at_flag = map_color(session.tab, Point { x: summit.x - 83 * meter, y: summit.y - 6 * meter })
   below_basket =
@@ -109,10 +101,9 @@ test "after a near miss, the map has the anchor at the flag, and not over the sl
 test "after a single hop, the postcard accounts for every letter, and fits a small phone" {
   set_time_limit(5m)
   var session = Session(1)
-  session.shrink()
   session.tab.store(:local, "scores", `{"best_by_day":[[1,{"delivered":4,"last_delivery":900}]]}`)
   session.play_until(:patient, day => day.anchored_at() == :bellcombe)
-  wait(3m)
+  session.hold_until("19:00")
   tab = session.tab
   expect tab.texts(css("h1")) == ["One happy doorstep"]
   expect tab.texts(css(".stamp")) == ["1 of 18 delivered"]
@@ -154,21 +145,16 @@ test "the heading is “One happy doorstep” for one letter, and “A few” fo
     ("7:01 7:30", "One happy doorstep", "1 of 18 delivered"),
     ("7:01 7:37 7:45 7:46 7:50 8:30", "A few happy doorsteps", "2 of 18 delivered"),
   )
-  var session = Session(8)
-  session.shrink()
-  session.follow(times)
-  wait(1s)
-  expect session.tab.texts(css("h1, .stamp")) == [heading, stamp]
+  expect Session(8, times, until: "19:00").tab.texts(css("h1, .stamp")) == [heading, stamp]
 }
 
 test "an empty bag hurries the sunset, sets a new best, and leads on to the next day" {
   set_time_limit(5m)
   var session = Session(1)
-  session.shrink()
   session.tab.store(:local, "scores", `{"best_by_day":[[1,{"delivered":2,"last_delivery":900}]]}`)
   session.play_until(:patient, day => day.mail.is_all_delivered())
-  tab = session.tab
-  tab.key_up("space")
+  tab = copy session.tab
+  session.let_go()
   expect tab.is_visible("Every letter is delivered. Enjoy the sunset.")
   wait(8s)
   expect tab.texts(css("h1")) == ["Not a letter left in the bag"]
@@ -179,26 +165,27 @@ test "an empty bag hurries the sunset, sets a new best, and leads on to the next
 
   tab.click("Fly the next day")
   expect tab.is_visible("Day 2") and tab.address() == "/?day=2"
-  tab.key_down("space")
-  wait(1s)
-  expect clock(tab) != "7:00" and tab.texts(css(".delivered")) == ["0 of 18"]
+  session.start_afresh(2)
+  session.hold_until("7:04")
+  expect clock(tab) == "7:04" and tab.texts(css(".delivered")) == ["0 of 18"]
 }
 
 test "a best is kept for its own day, after a reload, and beside the other days’" {
   set_time_limit(5m)
   var session = Session(1)
-  session.shrink()
   session.tab.store(:local, "scores", `{"best_by_day":[[2,{"delivered":9,"last_delivery":900}]]}`)
   session.play_until(:patient, day => day.anchored_at() == :bellcombe)
-  wait(3m)
-  tab = session.tab
+  session.hold_until("19:00")
+  tab = copy session.tab
   expect tab.texts(css(".best")) == ["Your best on this day: 3 points with 1 letter by 7:47"]
 
   tab.reload()
-  for best in ["3 points with 1 letter by 7:47", "9 points with 9 letters by 8:30"] {
-    tab.key_up("space")
-    tab.key_down("space")
-    wait(181s)
+  for (number, best) in [
+    (1, "3 points with 1 letter by 7:47"),
+    (2, "9 points with 9 letters by 8:30"),
+  ] {
+    session.start_afresh(number)
+    session.hold_until("19:00")
     expect tab.texts(css(".stamp")) == ["0 of 18 delivered"]
     expect tab.texts(css(".points")) == ["0 points"]
     expect tab.is_visible("You never left Applegarth.")
@@ -214,20 +201,17 @@ test "a delivery’s message and the postcard say whether an express letter was 
   set_time_limit(5m)
   (times, verdict, time, points) =
     each(("7:12 7:38", "on time", "8:00", "3 points"), ("7:12 7:35", "late", "8:01", "1 point"))
-  var session = Session(1)
-  session.shrink()
-  session.follow(times, until: "8:02")
-  tab = session.tab
+  var session = Session(1, times, until: "8:02")
+  tab = copy session.tab
   expect tab.texts(css(".toast"))
     == ["Delivered to Bellcombe: advice about bees (express, {verdict})."]
   expect tab.texts(css(".delivered, .points")) == ["1 of 18", points]
 
-  wait(3m)
+  session.hold_until("19:00")
   expect tab.texts(css(".points, .stamp")) == [points, "1 of 18 delivered"]
 
   // The map's envelope is gold, with a dark bolt across it, only if it came on time.
-  tab.resize(1280, 800)
-  wait(1s)
+  session.resize(1280, 800)
   x = session.day.world.land.summit(:bellcombe).x
   paper = map_color(tab, Point { x: x + 16 * meter, y: 158 * meter })
   bolt = map_color(tab, Point { x, y: 171 * meter })
@@ -243,10 +227,9 @@ test "a delivery’s message and the postcard say whether an express letter was 
 test "an express letter that’s still in the bag at sunset has its due time, and scores nothing" {
   set_time_limit(5m)
   var session = Session(1)
-  session.shrink()
   session.play_until(:patient, day => day.anchored_at() == :evenstar)
   expect session.day.logbook.finished.last()?.arrival.map(it => clock_time(it.tick)) == "10:28"
-  wait(3m)
+  session.hold_until("19:00")
   tab = session.tab
   expect express_letters(tab)[1] == "A library reminder Express, due at 15:28 Still in the bag"
 

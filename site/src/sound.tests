@@ -2,6 +2,7 @@ import test_tabs { css, wait }
 import ./playing { Session, clock, open_game }
 import ./rules/day { Day }
 import ./rules/pilots { Masher, Pilot }
+import ./rules/sun { clock_time }
 import ./speaker { State }
 
 // What a test can do to the audio, and hear of it.
@@ -63,58 +64,45 @@ fn notes() -> List<Note> { Speaker.play.calls.map(call => call.args.note) }
 
 fn pitches() -> List<F64> { notes().map(note => note.frequency) }
 
-// Starts a day, presses `keys`, and lets go at 7:01. A minute is ten ticks.
-fn set_off(number: Int, keys: Str = "") -> Session {
-  var session = Session(number)
-  session.shrink()
-  for key in keys.words() { session.tab.press(key) }
-  session.hold_until(10)
-  session.drift_until(20)
-  session
-}
-
-// On day 8, a hold from 7:37 catches Bellcombe at about 7:40, with one letter for it.
+// On day 8, these presses catch Bellcombe at 7:40, with one letter for it.
 fn catch_bellcombe(edit session: Session) {
-  session.drift_until(370)
-  session.hold_until(410)
+  session.follow("7:01 7:37", until: "7:41")
   expect session.day.anchored_at() == :bellcombe and session.day.mail.delivered_count() == 1
 }
 
-// On day 1, a balloon that's left to drift comes down cold at 7:32.
+// On day 1, a balloon that's let go at 7:01 comes down cold at 7:32.
 fn come_down_cold(edit session: Session) {
-  session.drift_until(330)
+  session.follow("7:01", until: "7:33")
   expect session.day.balloon.collapsed_for > 0
 }
 
 // Lets go of the ground for a moment, and catches it again.
 fn catch_again(edit session: Session) {
-  session.drift_until(session.day.tick + 10)
-  session.hold_until(session.day.tick + 40)
+  session.follow("{session.time_in(0)} {session.time_in(1)}", until: session.time_in(5))
   expect session.day.balloon.grip is not none
 }
 
 test "a catch has one low note, and its one letter has one more" {
-  var session = set_off(8)
-  session.drift_until(370)
+  var session = Session(8, "7:01", until: "7:37")
   expect pitches() == []
   catch_bellcombe(edit session)
-  wait(3s)
+  session.hold_until("7:53")
   expect pitches() == [low_note, letter_notes[0]]
 }
 
 test "a cold landing has three falling notes, one after another" {
-  var session = set_off(1)
-  session.drift_until(310)
+  var session = Session(1, "7:01", until: "7:31")
   expect pitches() == []
   come_down_cold(edit session)
-  wait(3s)
+  session.follow("7:01", until: "7:45")
   expect pitches() == falling_notes
   expect notes()[0].delay < notes()[1].delay < notes()[2].delay
 }
 
 test "after M no note starts, and after another M the next catch is heard" {
   number = each(8, 1)
-  var session = set_off(number, keys: "m")
+  var session = Session(number)
+  session.tab.press("m")
   if number == 8 { catch_bellcombe(edit session) } else { come_down_cold(edit session) }
   expect pitches() == []
   session.tab.press("m")
@@ -123,7 +111,7 @@ test "after M no note starts, and after another M the next catch is heard" {
 }
 
 test "M in the middle of a cold landing’s notes cuts off the rest" {
-  var session = set_off(1)
+  var session = Session(1)
   come_down_cold(edit session)
   expect Phone.is_sounding()
   session.tab.press("m")
@@ -133,7 +121,7 @@ test "M in the middle of a cold landing’s notes cuts off the rest" {
 test "however the sound is turned off, nothing sounds until it’s on again" {
   set_time_limit(3m)
   way = each("key", "button", "other tab")
-  var session = set_off(1)
+  var session = Session(1)
   come_down_cold(edit session)
   for is_off in [true, false, true, false] {
     match way {
@@ -160,30 +148,23 @@ fn notes_due(was: Day, day: Day) -> List<F64> {
 test "through a long flight, each catch, fall and letter has its notes, and there are no others" {
   set_time_limit(5m)
   is_random = each(false, true)
-  var session = Session(87), masher = Masher(4), presses = List<Bool>()
-  var day = copy session.day, due = List<F64>()
-  session.shrink()
-  session.play(
-    now => {
-      is_holding = if is_random { masher.holds() } else { Pilot.patient.holds(now) }
-      presses.extend([is_holding; 10])
-      is_holding
+  var session = Session(87), masher = Masher(4)
+  var was = copy session.day, due = List<F64>()
+  session.play_and_watch(
+    day => if is_random { masher.holds() } else { Pilot.patient.holds(day) },
+    day => clock_time(day.tick) == "12:00",
+    day => {
+      due.extend(notes_due(was, day))
+      was = copy day
     },
-    now => now.tick >= 3000,
   )
-
-  for is_holding in presses {
-    was = copy day
-    day.step(is_holding)
-    due.extend(notes_due(was, day))
-  }
 
   expect pitches() == due
   expect due.has(if is_random { falling_notes[0] } else { letter_notes[2] })
 }
 
 test "the first press opens the audio, and after a call the next one wakes it" {
-  var session = set_off(8)
+  var session = Session(8, "7:01", until: "7:02")
   expect Speaker.state() == :awake and pitches() == []
 
   Phone.take_call()
@@ -215,7 +196,7 @@ test "every press and every release leaves the audio awake, and nothing else ope
 }
 
 test "the notes that were due while the audio slept aren’t heard when it wakes" {
-  var session = set_off(1)
+  var session = Session(1, "7:01", until: "7:02")
   Phone.take_call()
   come_down_cold(edit session)
   catch_again(edit session)
@@ -224,25 +205,21 @@ test "the notes that were due while the audio slept aren’t heard when it wakes
 
 test "a browser with no audio plays on in silence"
     with Speaker, Phone = FakePhone { has_audio: false } {
-  var session = set_off(8)
+  var session = Session(8)
   catch_bellcombe(edit session)
   expect session.tab.texts(css(".delivered")) == ["1 of 18"] and Phone.heard() == []
 }
 
 test "an express letter has one note, whether it’s on time or late" {
   set_time_limit(3m)
-  var session = Session(1)
-  session.shrink()
-  session.follow(each("7:12 7:38", "7:12 7:35"), until: "8:10")
+  _ = Session(1, each("7:12 7:38", "7:12 7:35"), until: "8:10")
   expect pitches() == [low_note, letter_notes[0]]
 }
 
 test "a near miss has the notes of any other catch, and a wider one has only the low note" {
   set_time_limit(3m)
   (times, due) = each(("7:01 7:33", 2), ("7:01 7:29", 1))
-  var session = Session(8)
-  session.shrink()
-  session.follow(times, until: "7:50")
+  _ = Session(8, times, until: "7:50")
   expect pitches() == [low_note, letter_notes[0]][..due]
 }
 
@@ -253,7 +230,7 @@ test "with storage full, the sound goes off with no notice, and the anchor’s b
   tab.resize(width, height)
   tab.set_storage_full(true)
   wait(100ms)
-  for (is_down, minutes) in [(true, 1), (false, 36), (true, 4)] {
+  for (is_down, until) in [(true, "7:01"), (false, "7:37"), (true, "7:41")] {
     button = tab.bounding_box(css(".anchor"))
     (x, y) = (button.width / 2.0, button.height / 2.0)
     if is_touch {
@@ -263,7 +240,7 @@ test "with storage full, the sound goes off with no notice, and the anchor’s b
       if is_down { tab.pointer_down() } else { tab.pointer_up() }
     }
 
-    for _ in 0..minutes {
+    while clock(tab) != until {
       wait(250ms)
       if clock(tab) != "7:10" { continue }
       if is_touch { tab.tap("Turn the sound off") } else { tab.press("m") }

@@ -1,4 +1,4 @@
-import test_tabs { BrowserTab, TestColor, css, wait }
+import test_tabs { BrowserTab, TestColor, css }
 import ../playing { Session, open_game }
 import ../rules/land { Point, lap_length, meter }
 import ./camera { Camera }
@@ -9,9 +9,8 @@ with test_tabs
 // The sky as it's painted in one window. The camera says only where to look for things.
 type Picture { tab: BrowserTab, camera: Camera, width: F64, height: F64 }
 
-fn Picture.new(session: Session, width: Int, height: Int) -> Picture {
-  session.tab.resize(width, height)
-  wait(250ms)
+fn Picture.new(edit session: Session, width: Int, height: Int) -> Picture {
+  session.resize(width, height)
   sky = session.tab.bounding_box(css("#sky"))
   camera = Camera.following(meters(session.day.balloon.basket.x), sky.width, sky.height.round())
   Picture { tab: session.tab, camera, width: sky.width, height: sky.height.round() }
@@ -89,9 +88,15 @@ fn Picture.waiting(self, summit: Point) -> List<Envelope> {
 }
 
 // A cloud's shadow may lie over the hilltop, so its color can be some way off.
-fn expect_shown(session: Session, size: (Int, Int), next: Village, summit: Point, envelopes: Int) {
-  whole_name = Picture(session, 1280, 800).name_width(next, summit)
-  picture = Picture(session, size.0, size.1)
+fn expect_shown(
+  edit session: Session,
+  size: (Int, Int),
+  next: Village,
+  summit: Point,
+  envelopes: Int,
+) {
+  whole_name = Picture(edit session, 1280, 800).name_width(next, summit)
+  picture = Picture(edit session, size.0, size.1)
   near_flag = Point { x: summit.x - 74 * meter, y: summit.y + 50 * meter }
   for point in [near_flag, Point { ..summit, y: summit.y - 2 * meter }] {
     expect picture.has_color(picture.pixel_of(point), paint_of(next), 60.0)
@@ -106,20 +111,13 @@ fn expect_shown(session: Session, size: (Int, Int), next: Village, summit: Point
   }
 }
 
-// The balloon takes a few seconds to settle at its mooring.
-fn moored_at_home(number: Int) -> Session {
-  var session = Session(number)
-  session.shrink()
-  session.hold_until(120)
-  session
-}
-
+// The balloon has settled at its mooring by 7:12.
 test "on day 239, a phone and a tablet show Bellcombe from the start, 820 m away" {
   set_time_limit(5m)
-  session = moored_at_home(239)
+  var session = Session(239, until: "7:12")
   summit = session.day.world.land.summit(:bellcombe)
   expect session.day.balloon.grip?.x == summit.x - 820 * meter
-  expect_shown(session, each((390, 800), (320, 480), (768, 1024)), :bellcombe, summit, 1)
+  expect_shown(edit session, each((390, 800), (320, 480), (768, 1024)), :bellcombe, summit, 1)
 }
 
 // How far inside a village's near flag the anchor holds.
@@ -129,63 +127,54 @@ fn past_near_flag(day: Day, village: Village) -> Int? {
 
 test "on day 52, the smallest phone shows Castle Crag from Bellcombe’s near flag, 900 m away" {
   set_time_limit(5m)
-  var session = moored_at_home(52)
-  session.hold_until(140)
-  session.drift_until(500)
-  session.hold_until(650)
+  var session = Session(52, "7:14 7:50", until: "8:05")
   summit = session.day.world.land.summit(:castle_crag)
   expect past_near_flag(session.day, :bellcombe) == 79
   expect session.day.balloon.grip?.x == summit.x - 900 * meter + 79
-  expect_shown(session, (320, 480), :castle_crag, summit, 2)
+  expect_shown(edit session, (320, 480), :castle_crag, summit, 2)
 }
 
 test "on day 87, a phone shows the next lap’s Applegarth from the near flag of Four Sails" {
   set_time_limit(5m)
   var session = Session(87)
-  session.shrink()
   session.play_until(:patient, day => day.anchored_at() == :evenstar)
-  session.hold_until(3340)
-  session.drift_until(3680)
-  session.hold_until(3870)
+  session.follow("12:34 13:08", until: "13:27")
   summit = session.day.world.land.summit_on_lap(:applegarth, lap_length)
   expect past_near_flag(session.day, :four_sails) == 86
   expect session.day.balloon.grip?.x == summit.x - 900 * meter + 86
-  expect_shown(session, (390, 800), :applegarth, summit, 3)
+  expect_shown(edit session, (390, 800), :applegarth, summit, 3)
 }
 
 test "on day 52, the smallest phone shows Castle Crag just after a near miss at Bellcombe" {
   set_time_limit(5m)
-  var session = Session(52)
-  session.shrink()
-  session.follow("7:14 7:48", until: "7:50")
-  session.tab.press("p")
+  var session = Session(52, "7:14 7:48", until: "7:50")
+  session.pause()
   summit = session.day.world.land.summit(:castle_crag)
   expect past_near_flag(session.day, :bellcombe) == 0
   expect (summit.x - session.day.balloon.basket.x) / meter == 918
-  expect_shown(session, (320, 480), :castle_crag, summit, 2)
+  expect_shown(edit session, (320, 480), :castle_crag, summit, 2)
 }
 
 // The sky is 698 pixels high, and these places were measured before phones had their own framing.
 test "on day 239, a window of 1280 by 800 has the balloon and both hilltops where they were" {
   set_time_limit(5m)
-  session = moored_at_home(239)
-  (picture, ground) = (Picture(session, 1280, 800), session.day.world.land)
+  var session = Session(239, until: "7:12")
+  (picture, ground) = (Picture(edit session, 1280, 800), session.day.world.land)
   places = [session.day.balloon.envelope(), ground.summit(:applegarth), ground.summit(:bellcombe)]
   pixels = places.map(place => picture.pixel_of(place))
   expect pixels.map(((x, y)) => (x.round(), y.round()))
     == [(434.0, 456.0), (423.0, 527.0), (1025.0, 503.0)]
-  expect_shown(session, (1280, 800), :bellcombe, ground.summit(:bellcombe), 1)
+  expect_shown(edit session, (1280, 800), :bellcombe, ground.summit(:bellcombe), 1)
 }
 
 // On day 87, Four Sails has three letters, and the toast that lists them is up for five seconds.
 test "a short window keeps the next hilltop in sight, between the toast and the dock" {
   set_time_limit(5m)
   var session = Session(87)
-  session.shrink()
   session.play_until(:patient, day => day.anchored_at() == :four_sails)
   summit = session.day.world.land.summit_on_lap(:applegarth, lap_length)
   for (width, height) in [(320, 320), (360, 360), (320, 420), (320, 480), (568, 240), (900, 200)] {
-    picture = Picture(session, width, height)
+    picture = Picture(edit session, width, height)
     expect picture.brought(summit).size == 3 and picture.height <= F64(height)
     basket = session.day.balloon.basket
     crown = picture.pixel_of(Point { ..basket, y: basket.y + 106 * meter })
@@ -200,17 +189,14 @@ test "the letters that wait are over a village until they’re collected, and ex
   set_time_limit(5m)
   (width, height) = each((1280, 800), (320, 320))
   var session = Session(8)
-  session.shrink()
   bellcombe = session.day.world.land.summit(:bellcombe)
   castle_crag = session.day.world.land.summit(:castle_crag)
-  before = Picture(session, width, height)
+  before = Picture(edit session, width, height)
   expect before.waiting(bellcombe) == [:express, :plain, :plain]
   expect before.brought(bellcombe) == [:plain]
 
-  // Taking the picture took a minute.
-  for _ in 0..10 { session.day.step(true) }
   session.follow("7:01 7:37", until: "7:50")
-  after = Picture(session, width, height)
+  after = Picture(edit session, width, height)
   expect after.waiting(bellcombe) == [] and after.brought(bellcombe) == []
   expect after.waiting(castle_crag) == [:plain, :plain, :plain]
   expect after.brought(castle_crag) == [:express]
@@ -218,13 +204,11 @@ test "the letters that wait are over a village until they’re collected, and ex
 
 test "with three express letters aboard on day 7, a phone shows the balloon and all of Four Sails" {
   set_time_limit(5m)
-  var session = Session(7)
-  session.shrink()
-  session.follow("7:38 11:09 11:10 11:31 11:49 11:52 12:16 13:02", until: "13:25")
+  var session = Session(7, "7:38 11:09 11:10 11:31 11:49 11:52 12:16 13:02", until: "13:25")
   summit = session.day.world.land.summit(:four_sails)
   for size in [(320, 480), (390, 800), (568, 320)] {
-    expect_shown(session, size, :four_sails, summit, 2)
-    picture = Picture(session, size.0, size.1)
+    expect_shown(edit session, size, :four_sails, summit, 2)
+    picture = Picture(edit session, size.0, size.1)
     expect picture.brought(summit) == [:express, :plain]
     expect picture.waiting(summit) == [:plain, :plain, :plain]
   }
@@ -235,7 +219,6 @@ test "with three express letters aboard on day 7, a phone shows the balloon and 
 test "in any window, the longest message ends above the highest balloon and waiting letters" {
   set_time_limit(5m)
   var session = Session(34)
-  session.shrink()
   session.play_until(:patient, day => day.logbook.finished.size == 6)
   tab = session.tab
   expect tab.texts(css(".toast")).join("").size > 160
