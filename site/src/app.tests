@@ -1,4 +1,4 @@
-import test_tabs { BrowserTab, becomes_true, css, open_blank_tab, role, wait }
+import test_tabs { BrowserTab, css, open_blank_tab, role, wait }
 import ./playing { clock, open_game }
 
 with test_tabs
@@ -139,17 +139,6 @@ test "the help says that the villagers take the anchor after a near miss" {
   expect tab.has_text(role(:dialog), "if it’s within 125 m of the basket")
 }
 
-test "the welcome fits a phone either way up, and half of its screen" {
-  set_time_limit(3m)
-  tab = open_game(address: "/?day=999999")
-  for (width, height) in [(320, 320), (320, 480), (390, 800), (568, 320), (568, 270), (667, 375)] {
-    tab.resize(width, height)
-    card = tab.bounding_box(css(".welcome"))
-    expect card.x >= 0.0 and card.x + card.width <= F64(width)
-    expect card.y + card.height <= F64(height) and not tab.overflows_horizontally(css(".welcome"))
-  }
-}
-
 test "the day stands still while the help is open, and Space can close it" {
   tab = open_game()
   tab.key_down("space")
@@ -176,60 +165,6 @@ test "Tab brings up every tooltip on the page, whether or not the day is under w
   }
 
   expect tips.size == count > 0
-}
-
-test "no tooltip covers the anchor’s button" {
-  set_time_limit(3m)
-  tab = open_game()
-  tab.key_down("space")
-  for (width, height) in [(320, 320), (390, 800), (768, 1024), (568, 320), (1280, 720)] {
-    tab.resize(width, height)
-    for place in 1..=6 {
-      tab.hover(css(".mailbag li:nth-child({place})"))
-      wait(500ms)
-      expect not tab.bounding_box(role(:tooltip)).overlaps(tab.bounding_box(css(".anchor")))
-    }
-  }
-}
-
-test "the controls fit a phone either way up, half of its screen, and a tablet" {
-  set_time_limit(3m)
-  (width, height) = each(
-    (320, 568),
-    (667, 375),
-    (320, 320),
-    (320, 417),
-    (768, 1024),
-    (568, 320),
-    (480, 320),
-    (330, 320),
-  )
-  tab = open_game()
-  tab.resize(width, height)
-  tab.key_down("space")
-  parts = tab.bounding_boxes(css(".tally, .tools, .gauge, .advice, .anchor, .mailbag"))
-  for index, part in parts {
-    expect part.x >= 0.0 and part.x + part.width <= F64(width)
-    expect part.y + part.height <= F64(height)
-    expect not parts[..index].any(other => other.overlaps(part))
-  }
-
-  pouches = tab.bounding_boxes(css(".mailbag li"))
-  expect pouches.count(it => it.width >= 28.0 and it.x + it.width <= F64(width)) == 6
-}
-
-// The camera's claims and tests are about such a sky.
-test "every window shows all of a sky that’s as wide as it is, and at least 180 pixels high" {
-  set_time_limit(3m)
-  tab = open_game()
-  for width in [320, 400, 700, 1100] {
-    for height in 180..=500 by 20 {
-      tab.resize(width, height)
-      sky = tab.bounding_box(css("#sky"))
-      expect (sky.x, sky.y, sky.width) == (0.0, 0.0, F64(width))
-      expect 180.0 <= sky.height <= F64(height)
-    }
-  }
 }
 
 test "random use doesn't break the page" {

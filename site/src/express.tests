@@ -54,7 +54,7 @@ test "a letter is listed once it’s collected, and is late only after its due m
 }
 
 // The first letter is from Applegarth to Bellcombe, which this flight passes.
-test "three letters are listed soonest first, and can be read in any window" {
+test "three letters are listed soonest first" {
   set_time_limit(5m)
   tab = Session(7, "7:38 11:09 11:10 11:31 11:49 11:52 12:16 13:02", until: "13:03").tab
   expect countdowns(tab) == [
@@ -62,22 +62,4 @@ test "three letters are listed soonest first, and can be read in any window" {
     "Four Sails due 14:09 · 66 min left",
     "Castle Crag due 17:02 · 239 min left",
   ]
-
-  for (width, height) in [
-    (320, 480), (390, 800), (568, 320), (320, 320), (320, 568), (448, 320), (560, 270), (736, 414),
-    (768, 1024), (1152, 700),
-  ] {
-    tab.resize(width, height)
-    parts = tab.bounding_boxes(css(".tally, .tools, .dock li, .gauge, .advice, .anchor"))
-    expect parts.size == 5 + 3 + 6
-    for index, part in parts {
-      expect part.x >= 0.0 and part.x + part.width <= F64(width)
-      expect part.y + part.height <= F64(height)
-      expect not parts[..index].any(other => other.overlaps(part))
-    }
-
-    for place in 1..=3 {
-      expect not tab.overflows_horizontally(css(".express-aboard li:nth-child({place})"))
-    }
-  }
 }

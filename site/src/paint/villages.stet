@@ -13,7 +13,7 @@ import ./color { color_of, ink }
 pub const landmark_offset = 48.0
 
 // The waiting letters are shown this far above a summit, which clears the tallest landmark.
-const rooftops = 104.0
+pub const rooftops = 104.0
 const board_color = "#85603a"
 
 // The page has the same gold, as --express-gold in style.css.

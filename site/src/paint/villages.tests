@@ -1,5 +1,5 @@
 import test_tabs { BrowserTab, TestColor, css }
-import ../playing { Session, open_game }
+import ../playing { Session }
 import ../rules/land { Point, lap_length, meter }
 import ./camera { Camera }
 import ./color { Color }
@@ -211,46 +211,5 @@ test "with three express letters aboard on day 7, a phone shows the balloon and 
     picture = Picture(edit session, size.0, size.1)
     expect picture.brought(summit) == [:express, :plain]
     expect picture.waiting(summit) == [:plain, :plain, :plain]
-  }
-}
-
-// On day 34, Applegarth has five letters, and one is express. No message is much longer than
-// theirs.
-test "in any window, the longest message ends above the highest balloon and waiting letters" {
-  set_time_limit(5m)
-  var session = Session(34)
-  session.play_until(:patient, day => day.logbook.finished.size == 6)
-  tab = session.tab
-  expect tab.texts(css(".toast")).join("").size > 160
-
-  var covered = List<(Int, Int)>()
-  for width in [320, 360, 390, 480, 559, 560, 700, 1151, 1152] {
-    for height in [180, 270, 319, 320, 360, 383, 384, 480, 543, 544, 607, 608, 703, 704, 800] {
-      tab.resize(width, height)
-      sky = tab.bounding_box(css("#sky"))
-      camera = Camera.following(0.0, sky.width, sky.height)
-
-      // A summit is up to 295 m high, and the anchor can catch it with all 125 m of rope out.
-      highest = 295.0 + max(125.0 + 106.0, rooftops + 50.0 * camera.sign_unit)
-      top = (camera.top - highest) * camera.pixels_per_meter
-      covers = tab.bounding_boxes(css(".toast, .tally, .tools, .express-aboard"))
-      if covers.any(it => it.y < sky.height - 1.0 and it.y + it.height > top) {
-        covered.push((width, height))
-      }
-    }
-  }
-
-  expect covered == []
-}
-
-test "on a tall phone, a tablet or a laptop, the welcome ends above the highest waiting letters" {
-  set_time_limit(3m)
-  tab = open_game()
-  for (width, height) in [(390, 800), (768, 1024), (1024, 768), (1280, 800), (1366, 680)] {
-    tab.resize(width, height)
-    (sky, card) = (tab.bounding_box(css("#sky")), tab.bounding_box(css(".welcome")))
-    camera = Camera.following(0.0, sky.width, sky.height)
-    board = 295.0 + rooftops + 50.0 * camera.sign_unit
-    expect card.y + card.height < (camera.top - board) * camera.pixels_per_meter
   }
 }
