@@ -19,6 +19,12 @@ fn has_cross(tab: BrowserTab, point: Point) -> Bool {
   color.r > 180 and color.g < 80
 }
 
+// Saves a day's best, whose letters scored 1 point each and were all delivered by 8:30.
+fn store_best(tab: BrowserTab, day: Int, letters: Int) {
+  score = "\{\"delivered\":{letters},\"last_delivery\":900}"
+  tab.store(:local, "scores", "\{\"best_by_day\":[[{day},{score}]]}")
+}
+
 test "the map shows where the balloon went, how warm it was, and what it delivered" {
   set_time_limit(5m)
   var session = Session(1)
@@ -101,7 +107,7 @@ test "after a near miss, the map has the anchor at the flag, and not over the sl
 test "after a single hop, the postcard accounts for every letter, and fits a small phone" {
   set_time_limit(5m)
   var session = Session(1)
-  session.tab.store(:local, "scores", `{"best_by_day":[[1,{"delivered":4,"last_delivery":900}]]}`)
+  store_best(session.tab, day: 1, letters: 4)
   session.play_until(:patient, day => day.anchored_at() == :bellcombe)
   session.hold_until("19:00")
   tab = session.tab
@@ -151,7 +157,7 @@ test "the heading is “One happy doorstep” for one letter, and “A few” fo
 test "an empty bag hurries the sunset, sets a new best, and leads on to the next day" {
   set_time_limit(5m)
   var session = Session(1)
-  session.tab.store(:local, "scores", `{"best_by_day":[[1,{"delivered":2,"last_delivery":900}]]}`)
+  store_best(session.tab, day: 1, letters: 2)
   session.play_until(:patient, day => day.mail.is_all_delivered())
   tab = copy session.tab
   session.let_go()
@@ -173,7 +179,7 @@ test "an empty bag hurries the sunset, sets a new best, and leads on to the next
 test "a best is kept for its own day, after a reload, and beside the other days’" {
   set_time_limit(5m)
   var session = Session(1)
-  session.tab.store(:local, "scores", `{"best_by_day":[[2,{"delivered":9,"last_delivery":900}]]}`)
+  store_best(session.tab, day: 2, letters: 9)
   session.play_until(:patient, day => day.anchored_at() == :bellcombe)
   session.hold_until("19:00")
   tab = copy session.tab

@@ -23,7 +23,7 @@ test "no number is behind the balloon or off the map, whatever is pressed" (
 ) {
   var day = Day.generate(seed), masher = Masher(presses_seed)
   while not day.is_over() {
-    for _ in 0..97 { day.step(masher.holds()) }
+    masher.play_a_while(edit day)
     expect_clear_numbers(day)
   }
 }

@@ -39,8 +39,7 @@ test "the forecast is just what letting go brings, whatever was pressed before" 
 ) {
   var today = Day.generate(seed), masher = Masher(presses_seed)
   while not today.is_over() {
-    // An odd gap starts the forecasts at every tick between two marks.
-    for _ in 0..97 { today.step(masher.holds()) }
+    masher.play_a_while(edit today)
     expect marks(today) == marks_lived(today)
   }
 }
@@ -69,7 +68,7 @@ test "a shadow ends just when it was said to, wherever the anchor holds" (
 ) {
   var today = Day.generate(seed), masher = Masher(presses_seed)
   while not today.is_over() {
-    for _ in 0..97 { today.step(masher.holds()) }
+    masher.play_a_while(edit today)
     if today.balloon.grip is none { continue }
     promised = shadow_end(today)
     while not today.is_sunlit() and not today.is_over() { today.step(true) }

@@ -3,7 +3,7 @@ import random { Rng }
 import ./balloon { Balloon, rope_length }
 import ./day { Day }
 import ./land { hilltop_reach, meter }
-import ./sun { Tick, clock_time, sunset, ticks_per_second }
+import ./sun { clock_time, sunset, ticks_per_second }
 import ./village { Village }
 import ./world { World }
 
@@ -71,4 +71,10 @@ pub fn Masher.new(seed: Int) -> Masher {
 pub fn Masher.holds(edit self) -> Bool {
   if @rng.below(@mean_ticks) == 0 { @is_holding = not @is_holding }
   @is_holding
+}
+
+// Plays on for about ten minutes, for a check that's too slow to make on every tick. The forecast's
+// marks are 10 ticks apart and a track's samples 4, so a prime number stops at every tick between.
+pub fn Masher.play_a_while(edit self, edit day: Day) {
+  for _ in 0..97 { day.step(@holds()) }
 }
