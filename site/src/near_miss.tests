@@ -62,9 +62,7 @@ test "22 m past the village that’s being left is a shuffle, and 41 m past is a
   set_time_limit(5m)
   var at_flag = Session(8, "7:01 7:07", until: "7:10")
   expect at_flag.tab.has_text(css(".advice"), "Anchored at Applegarth.")
-  at_flag.hold_until("19:00")
-  expect at_flag.tab.is_visible("You never left Applegarth.")
-  expect at_flag.tab.texts(css("h1")) == ["The post can wait until tomorrow"]
+  expect hops_at_sunset(edit at_flag) == []
   at_flag.tab.close()
 
   var on_slope = Session(8, "7:01 7:08", until: "7:10")

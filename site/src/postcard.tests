@@ -154,6 +154,14 @@ test "the heading is “One happy doorstep” for one letter, and “A few” fo
   expect Session(8, times, until: "19:00").tab.texts(css("h1, .stamp")) == [heading, stamp]
 }
 
+// The villagers take the anchor back from 22 m past Applegarth's far flag.
+test "after only a shuffle, the postcard says that you never left" {
+  set_time_limit(3m)
+  tab = Session(8, "7:01 7:07", until: "19:00").tab
+  expect tab.is_visible("You never left Applegarth.")
+  expect tab.texts(css("h1")) == ["The post can wait until tomorrow"]
+}
+
 test "an empty bag hurries the sunset, sets a new best, and leads on to the next day" {
   set_time_limit(5m)
   var session = Session(1)

@@ -27,7 +27,7 @@ fn Picture.has_color(self, pixel: (F64, F64), wanted: Color, within: F64) -> Boo
   [F64(r) - wanted.red, F64(g) - wanted.green, F64(b) - wanted.blue].all(gap => gap.abs() <= within)
 }
 
-// Signs have always been drawn at this many pixels to a unit.
+// The pixels to a sign's unit, worked out here so that a sign of the wrong size is noticed.
 fn Picture.sign_scale(self) -> F64 { max(0.62, min(@width / 860.0, @height / 950.0)) }
 
 // The columns that have a color, in the row that's `down` units below the top of a summit's sign.
@@ -155,8 +155,8 @@ test "on day 52, the smallest phone shows Castle Crag just after a near miss at 
   expect_shown(edit session, (320, 480), :castle_crag, summit, 2)
 }
 
-// The sky is 698 pixels high, and these places were measured before phones had their own framing.
-test "on day 239, a window of 1280 by 800 has the balloon and both hilltops where they were" {
+// The dock leaves 698 pixels for the sky.
+test "on day 239, a window of 1280 by 800 has the balloon and both hilltops at these pixels" {
   set_time_limit(5m)
   var session = Session(239, until: "7:12")
   (picture, ground) = (Picture(edit session, 1280, 800), session.day.world.land)

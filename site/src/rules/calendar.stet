@@ -65,7 +65,7 @@ pub fn Score.beats(self, other: Score) -> Bool {
 expect time.Date.of(2027, 1, 8).map(date => number_of(date)) == 8
 expect after(8) == 9 and after(last_number) == 1
 
-test "more letters beat fewer, and only then does the time count" {
+test "with no express letter on time, more letters win, and then the earlier finish" {
   score = Score { delivered: 9, last_delivery: 500 }
   expect score.beats(Score { delivered: 8, last_delivery: 100 })
   expect score.beats(Score { delivered: 9, last_delivery: 501 })

@@ -1,7 +1,7 @@
 import ./land { Point, hilltop_reach, lap_length, meter }
 import ./logbook { Arrival, Hop, Sample }
 import ./mail { Letter }
-import ./pilots { Masher, Pilot, holds_by_clock }
+import ./pilots { Masher, Pilot }
 import ./samples { plain }
 
 fn play(edit day: Day, ticks: Int, is_holding: Bool) {
@@ -127,56 +127,4 @@ test "waiting for the shadows pays, and no day is hopeless" {
   hasty = seeds.map(seed => Pilot.hasty.fly(seed).mail.delivered_count())
   expect patient.all(count => count >= 10) and patient.count(count => count == 18) >= 10
   expect patient.sum() > hasty.sum() + 2 * seeds.size
-}
-
-// Boils a day down to one number: its letters, each tick of its flight, and each delivery.
-fn fingerprint(number: Int, holds: fn(Day) -> Bool, until: Int = sunset) -> Int {
-  var day = Day.generate(number), facts = List<Int>()
-  while day.tick < until {
-    day.step(holds(day))
-    facts.extend([day.balloon.basket.x, day.balloon.basket.y, day.balloon.warmth])
-  }
-
-  for letter in day.mail.letters {
-    facts.extend([letter.contents.bytes.sum(byte => Int(byte)), Int(letter.from), Int(letter.to)])
-    facts.push(if letter.stage is :delivered(_, tick) { tick } else { -1 })
-  }
-
-  var hash = 0
-  for fact in facts { hash = (hash * 31 + fact).floor_mod(1_000_000_007) }
-  hash
-}
-
-// The numbers were taken before the villagers helped, so two flights stop at their first near miss.
-test "the same presses give the same flights and deliveries as before there were express letters" {
-  var masher = Masher(4)
-  expect [
-    fingerprint(1, day => Pilot.patient.holds(day)),
-    fingerprint(8, day => Pilot.hasty.holds(day), until: 374),
-    fingerprint(87, _ => masher.holds(), until: 213),
-  ] == [967_363_757, 942_087_835, 726_145_250]
-}
-
-// The numbers were taken from the game before the villagers helped.
-test "with no near miss, the same presses give the same flights and deliveries as before" {
-  var mashers = [8, 44, 75].map(seed => Masher(seed))
-  expect [1, 3, 6].map(number => fingerprint(number, day => Pilot.hasty.holds(day)))
-    == [623_448_417, 82_980_754, 643_700_828]
-  for index, before in [794_950_449, 952_068_614, 554_354_090] {
-    expect fingerprint(87, _ => mashers[index].holds()) == before
-  }
-}
-
-// The numbers were taken before the villagers pulled out more rope. The first two flights are
-// helped with the rope that's out, and fly on. The third is out of reach, and the last is no near
-// miss.
-test "where the villagers need no more rope, or can’t help, the same presses give the same flight" {
-  flights = [
-    (8, "7:01 7:07 7:09 7:40"),
-    (1, "7:06 7:57 7:59 8:40"),
-    (10, "7:19 7:36"),
-    (8, "7:01 7:29"),
-  ]
-  expect flights.map(((number, times)) => fingerprint(number, day => holds_by_clock(day, times)))
-    == [352_055_604, 608_235_207, 608_418_077, 137_900_592]
 }

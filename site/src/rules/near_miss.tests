@@ -113,7 +113,7 @@ test "a balloon whose rope was pulled out settles at that mooring too, once itâ€
   expect (day.balloon.basket.x - grip.x - 16 * meter).abs() < meter
 }
 
-// Where the ticket's words put an anchor that catches, found by going through every flag so far.
+// Where README.md's rule puts an anchor that catches, found by going through every flag so far.
 fn place_to_hold(day: Day, basket: Point) -> Int {
   for lap in 0..=basket.x / lap_length {
     for village in Village.all {
