@@ -20,6 +20,14 @@ test "the day waits for the first hold, and then four minutes pass each second" 
   expect clock(tab) == "7:08" and not tab.is_visible("Mail by Sunshine")
 }
 
+test "a right click doesn’t start the day" {
+  tab = open_game(address: "/?day=8")
+  expect tab.texts(css(".advice")) == ["The day starts when you take hold of the anchor."]
+  tab.right_click(css("#sky"))
+  wait(2s)
+  expect clock(tab) == "7:00" and tab.is_visible(css(".welcome"))
+}
+
 test "the anchor trails until the last key or finger is lifted" {
   tab = open_game()
   tab.key_down("down")
@@ -105,8 +113,13 @@ test "the sound stays off after a reload, and Space doesn't press its button" {
 
 // A test's date is the first of March 2027.
 test "a link chooses the day, and without a good one it's today" {
-  (query, title) =
-    each(("?day=123", "Day 123"), ("", "Day 60"), ("?day=0", "Day 60"), ("?day=x", "Day 60"))
+  (query, title) = each(
+    ("?day=123", "Day 123"),
+    ("", "Day 60"),
+    ("?day=0", "Day 60"),
+    ("?day=1000000", "Day 60"),
+    ("?day=x", "Day 60"),
+  )
   expect open_game(address: "/{query}").is_visible(title)
 }
 

@@ -1,5 +1,6 @@
 import test_tabs { BrowserTab, css }
 import ./playing { Session, open_game }
+import ./rules/sun { clock_time }
 
 with test_tabs
 
@@ -51,6 +52,21 @@ test "a letter is listed once it’s collected, and is late only after its due m
   }
 
   expect session.tab.texts(css(".delivered, .points")) == ["2 of 18", "2 points"]
+}
+
+// Four Sails' express letter is allowed four hours, and is collected at 17:58.
+test "a letter that’s collected late in the day is due at 19:00" {
+  set_time_limit(3m)
+  var session = Session(8, "11:00 17:58", until: "18:00")
+  tab = copy session.tab
+  expect session.day.logbook.finished.last()?.arrival.map(it => clock_time(it.tick)) == "17:58"
+  expect tab.has_text(css(".advice"), "Anchored at Four Sails.")
+  expect countdowns(tab) == ["Dovecote due 19:00 · 60 min left"]
+  session.hold_until("18:45")
+  expect tab.texts(css(".express-aboard .urgent")) == ["Dovecote due 19:00 · 15 min left"]
+  session.hold_until("19:00")
+  expect tab.texts(css("li:has(.express)"))
+    .has("A thank-you note Express, due at 19:00 Still in the bag")
 }
 
 // The first letter is from Applegarth to Bellcombe, which this flight passes.

@@ -154,6 +154,39 @@ test "the heading is “One happy doorstep” for one letter, and “A few” fo
   expect Session(8, times, until: "19:00").tab.texts(css("h1, .stamp")) == [heading, stamp]
 }
 
+test "the heading grows warmer at 6 letters and at 12" {
+  set_time_limit(5m)
+  (later_presses, heading, points, letters) = each(
+    ("", "A few happy doorsteps", 7, 5),
+    ("9:44 10:54", "A fair day’s round", 8, 6),
+    ("9:44 10:54 10:56 11:19 11:46 12:31", "The talk of the hilltops", 16, 12),
+  )
+  tab = Session(18, "7:08 7:59 8:00 8:53 8:54 9:39 {later_presses}", until: "19:00").tab
+  expect tab.texts(css("h1, .points, .stamp"))
+    == [heading, "{points} points", "{letters} of 18 delivered"]
+}
+
+test "a whole lap back to Applegarth is a hop, and a day with no letters has a best to copy" {
+  set_time_limit(3m)
+  tab = Session(8, "7:01 12:16", until: "19:00").tab
+  expect tab.texts(css("tbody tr")) == ["1. Applegarth to Applegarth 7:01 to 12:18 0–96% 1 0"]
+  expect not tab.is_visible("You never left Applegarth.")
+  expect tab.texts(css(".best")) == ["Your best on this day: 0 points with no letters"]
+  tab.click("Copy my result")
+  copied = tab.copied() else ""
+  expect copied.starts_with("I scored 0 points with no letters on day 8 of Mail by Sunshine. http")
+  expect copied.ends_with("/?day=8")
+  expect tab.texts(css(".toast")) == ["Copied, with a link to the same sky."]
+}
+
+test "day 1 comes after the last day" {
+  set_time_limit(3m)
+  tab = Session(999_999, until: "19:00").tab
+  tab.click("Fly the next day")
+  expect tab.address() == "/?day=1" and tab.is_visible("Day 1")
+  expect tab.texts(css(".routes li"))[0] == "Applegarth to Bellcombe 1 hour"
+}
+
 // The villagers take the anchor back from 22 m past Applegarth's far flag.
 test "after only a shuffle, the postcard says that you never left" {
   set_time_limit(3m)
