@@ -106,6 +106,11 @@ fn warmed(warmth: Warmth) -> Warmth { warmth + (full_warmth - warmth) / 190 }
 fn cooled(warmth: Warmth) -> Warmth { warmth - warmth / 300 }
 
 fn Balloon.work_rope(edit self, ground: Land, is_holding: Bool) {
+  // This spares Day.step's proof the squares in `is_within`.
+  claim if old @grip is none and @grip is not none {
+    @basket.y - ground.height_at(@basket.x) <= min(old @rope + rope_speed, rope_length)
+  }
+
   if not is_holding {
     // The slack was winched in at anchor, so only the taut part is left to haul up.
     if @grip is some(grip) { @rope = (@basket.y - grip.y).clamp(0, @rope) }
