@@ -1,14 +1,14 @@
 // The day that's being played, the one button, and the clock that drives them.
-import json { Json }
 import router
-import storage
 import time
 import widgets/toasts
-import ./rules/calendar { DayNumber, Score }
+import ./bests
+import ./rules/calendar { DayNumber }
 import ./rules/day { Day }
 import ./rules/forecast
 import ./rules/logbook { Arrival }
 import ./rules/mail { Letter }
+import ./rules/score { Score }
 import ./rules/sun { Tick, ticks_per_second }
 import ./sound
 
@@ -25,9 +25,6 @@ pub type Phase = ready | playing | paused | over
 // The anchor trails for as long as any key or finger is down.
 pub type Holder = keyboard(code: Text) | pointer(id: Int)
 
-data Scores { best_by_day: Map<Int, Score> = Map() }
-Scores is Json
-
 pub var number: DayNumber = calendar.parse(router.query("day")) else today()
 pub var day = Day.generate(@number)
 pub var phase = Phase.ready
@@ -40,11 +37,6 @@ pub var shadow_end: Tick? = forecast.wait_for_sun(@day)
 pub var lag = 0.0
 
 pub live is_holding = not @holders.is_empty()
-
-// The notice of a failed save would interrupt the flight, so the postcard says it instead.
-live scores = storage.slot("scores", Scores {}, shows_notice: false)
-pub live best = @scores.value.best_by_day.get(@number)
-pub live is_best_unsaved = @scores.has_failed
 
 fn today() -> DayNumber {
   calendar.number_of(time.date(Clock.now() + 1m * Window.utc_offset_minutes()))
@@ -80,13 +72,7 @@ pub fn start_next_day() {
 }
 
 // A player may not stay for the sunset, so this is also done at each hilltop.
-fn keep_best() {
-  (played, score) = (@number, Score(@day.mail))
-  @scores.change(it => {
-    edit saved = it.best_by_day.get_or_insert(played, score)
-    if score.beats(saved) { saved = score }
-  })
-}
+fn keep_best() { bests.keep(@number, Score(@day.mail)) }
 
 fn advance() {
   was_anchored = @day.balloon.grip is not none

@@ -2,10 +2,11 @@
 import browser
 import icons { Icon }
 import widgets/toasts
+import ./bests
 import ./game
 import ./paint/map { paint_panel, panel_length, panels_per_lap }
 import ./records { HopLog, Letters }
-import ./rules/calendar { Score }
+import ./rules/score { Score }
 import ./rules/sun { clock_time }
 import ./taps { Button }
 
@@ -76,10 +77,10 @@ view Choices() {
       <Icon name={icons.rotate_ccw}/>"Fly this day again"
     </Button>
     <Button on.press={copy_result()}><Icon name={icons.link}/>"Copy my result"</Button>
-    if game.best is some(best) {
+    if bests.for_day(game.number) is some(best) {
       <p class="best end">"Your best on this day: {describe(best)}"</p>
     }
-    if game.is_best_unsaved { <p class="best">"This browser wouldn’t save it."</p> }
+    if bests.is_unsaved { <p class="best">"This browser wouldn’t save it."</p> }
   </div>
 }
 

@@ -1,7 +1,7 @@
 // The time and the score, and the buttons that aren't the anchor.
 import icons { Icon }
 import ./game
-import ./rules/calendar { Score }
+import ./rules/score { Score }
 import ./rules/sun { clock_time, sunset }
 import ./sound
 import ./taps { Button }

@@ -1,5 +1,5 @@
 // Express letters, through whole flights.
-import ./calendar { Score }
+import ./score { Score }
 import ./day { Day }
 import ./mail { Letter }
 import ./pilots { Masher, Pilot, fly_by_clock }

@@ -1,5 +1,5 @@
 import random
-import ./calendar { Score }
+import ./score { Score }
 import ./sun { minute_text }
 
 test "a letter has to be collected first, is carried past other villages, and is delivered once" {
