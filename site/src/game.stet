@@ -1,16 +1,14 @@
 // The day that's being played, the one button, and the clock that drives them.
 import router
 import time
-import widgets/toasts
+import ./announcer
 import ./bests
 import ./rules/calendar { DayNumber }
 import ./rules/day { Day }
+import ./rules/events
 import ./rules/forecast
-import ./rules/logbook { Arrival }
-import ./rules/mail { Letter }
 import ./rules/score { Score }
 import ./rules/sun { Tick, ticks_per_second }
-import ./sound
 
 const milliseconds_per_tick = 1000.0 / F64(ticks_per_second)
 
@@ -75,33 +73,10 @@ pub fn start_next_day() {
 fn keep_best() { bests.keep(@number, Score(@day.mail)) }
 
 fn advance() {
-  was_anchored = @day.balloon.grip is not none
-  was_collapsed = @day.balloon.collapsed_for > 0
-  hops_before = @day.logbook.finished.size
-  @day.step(@is_holding or @day.mail.is_all_delivered())
+  happened = events.step(edit @day, @is_holding or @day.mail.is_all_delivered())
   @shadow_end = forecast.wait_for_sun(@day, a_tick_ago: @shadow_end)
-
-  if @day.balloon.grip is not none and not was_anchored { sound.play_catch() }
-  if @day.balloon.collapsed_for > 0 and not was_collapsed { sound.play_collapse() }
-  if @day.logbook.finished.get(hops_before)?.arrival is some(arrival) {
-    keep_best()
-    announce(arrival)
-  }
-}
-
-fn announce(arrival: Arrival) {
-  Arrival { village, tick, .. } = arrival
-  letters = @day.mail.delivered_at(village, tick)
-  if letters.is_empty() { return }
-  sound.play_delivery(letters.size)
-  contents = letters.map(letter => mention(letter)).join(", ")
-  toasts.show("Delivered to {village.title}: {contents}.", kind: :success)
-}
-
-fn mention(letter: Letter) -> Text {
-  contents = letter.contents.lower_ascii()
-  if not letter.is_express { return contents }
-  "{contents} (express, {if letter.came_on_time() { "on time" } else { "late" }})"
+  announcer.announce(happened, @day.mail)
+  if happened.arrival is not none { keep_best() }
 }
 
 task play {
