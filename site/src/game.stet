@@ -5,7 +5,7 @@ import ./announcer
 import ./bests
 import ./rules/calendar { DayNumber }
 import ./rules/day { Day }
-import ./rules/events
+import ./rules/events { Events }
 import ./rules/forecast
 import ./rules/score { Score }
 import ./rules/sun { Tick, ticks_per_second }
@@ -23,18 +23,37 @@ pub type Phase = ready | playing | paused | over
 // The anchor trails for as long as any key or finger is down.
 pub type Holder = keyboard(code: Text) | pointer(id: Int)
 
+// One go at a day, from its welcome card to its postcard.
+type Flight {
+  day: Day,
+  // At anchor in shadow, this is when the sun will be back.
+  shadow_end: Tick?,
+  phase: Phase = :ready,
+  holders: Set<Holder> = Set(),
+  // How far the screen is behind the rules, as a fraction of a tick.
+  lag: F64 = 0.0,
+}
+
+fn Flight.new(number: DayNumber) -> Flight {
+  fresh = Day.generate(number)
+  Flight { shadow_end: forecast.wait_for_sun(fresh), day: fresh }
+}
+
+fn Flight.step(edit self) -> Events {
+  happened = events.step(edit @day, not @holders.is_empty() or @day.mail.is_all_delivered())
+  @shadow_end = forecast.wait_for_sun(@day, a_tick_ago: @shadow_end)
+  happened
+}
+
 pub var number: DayNumber = calendar.parse(router.query("day")) else today()
-pub var day = Day.generate(@number)
-pub var phase = Phase.ready
-var holders = Set<Holder>()
+var flight = Flight(@number)
 
-// At anchor in shadow, this is when the sun will be back.
-pub var shadow_end: Tick? = forecast.wait_for_sun(@day)
-
-// How far the screen is behind the rules, as a fraction of a tick.
-pub var lag = 0.0
-
-pub live is_holding = not @holders.is_empty()
+// A view reads just the part that it needs, since the lag changes on every frame.
+pub live day = @flight.day
+pub live shadow_end = @flight.shadow_end
+pub live phase = @flight.phase
+pub live is_holding = not @flight.holders.is_empty()
+pub live lag = @flight.lag
 
 fn today() -> DayNumber {
   calendar.number_of(time.date(Clock.now() + 1m * Window.utc_offset_minutes()))
@@ -44,24 +63,18 @@ fn today() -> DayNumber {
 // ready.
 pub fn hold(holder: Holder) {
   if @phase == :over { return }
-  @holders.add(holder)
-  @phase = :playing
+  @flight.holders.add(holder)
+  @flight.phase = :playing
 }
 
-pub fn release(holder: Holder) { @holders.swap_remove(holder) }
+pub fn release(holder: Holder) { @flight.holders.swap_remove(holder) }
 
 pub fn pause() {
-  @holders = Set()
-  if @phase == :playing { @phase = :paused }
+  @flight.holders = Set()
+  if @phase == :playing { @flight.phase = :paused }
 }
 
-pub fn start_again() {
-  @day = Day.generate(@number)
-  @shadow_end = forecast.wait_for_sun(@day)
-  @holders = Set()
-  @phase = :ready
-  @lag = 0.0
-}
+pub fn start_again() { @flight = Flight(@number) }
 
 pub fn start_next_day() {
   @number = calendar.after(@number)
@@ -70,12 +83,11 @@ pub fn start_next_day() {
 }
 
 // A player may not stay for the sunset, so this is also done at each hilltop.
-fn keep_best() { bests.keep(@number, Score(@day.mail)) }
+fn keep_best() { bests.keep(@number, Score(@flight.day.mail)) }
 
 fn advance() {
-  happened = events.step(edit @day, @is_holding or @day.mail.is_all_delivered())
-  @shadow_end = forecast.wait_for_sun(@day, a_tick_ago: @shadow_end)
-  announcer.announce(happened, @day.mail)
+  happened = @flight.step()
+  announcer.announce(happened, @flight.day.mail)
   if happened.arrival is not none { keep_best() }
 }
 
@@ -83,18 +95,18 @@ task play {
   run while @phase == :playing
 
   var last_frame = await Window.next_frame()
-  while not @day.is_over() {
+  while not @flight.day.is_over() {
     now = await Window.next_frame()
-    speed = if @day.mail.is_all_delivered() { time_lapse } else { 1.0 }
-    @lag -= speed * min(now - last_frame, longest_frame) / milliseconds_per_tick
+    speed = if @flight.day.mail.is_all_delivered() { time_lapse } else { 1.0 }
+    @flight.lag -= speed * min(now - last_frame, longest_frame) / milliseconds_per_tick
     last_frame = now
-    while @lag < 0.0 {
+    while @flight.lag < 0.0 {
       advance()
-      @lag += 1.0
+      @flight.lag += 1.0
     }
   }
 
-  @phase = :over
+  @flight.phase = :over
   keep_best()
 }
 
