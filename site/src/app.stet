@@ -133,6 +133,8 @@ view Paused() {
   <section class="notice airmail">
     <h2>"Paused"</h2>
     <p class="prompt">"Press and " <strong>"hold"</strong> " to carry on"</p>
+    // A press that reached the field would take hold and resume the day, and this card would be
+    // gone before the click came.
     <Button on.pointerdown={event.stop_propagation()} on.press={game.start_again()}>
       "Start the day again"
     </Button>

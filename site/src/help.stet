@@ -5,6 +5,8 @@ import ./taps { Button }
 
 // `children` is the list of keys.
 pub view Help(on.close, children: view()) {
+  // The page cancels a release of Space, as the anchor's key. If it heard one from here, Space
+  // couldn't press the button that closes the help.
   <dialog.Dialog aria-label="How to fly" on.close={on.close()} on.keyup={event.stop_propagation()}>
     <h2 tabindex="-1" autofocus>"How to fly"</h2>
     <ul>

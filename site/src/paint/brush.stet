@@ -7,7 +7,7 @@ import ./color { Light }
 
 pub type Pen = CanvasRenderingContext2D
 
-pub const serif = "Georgia, 'Iowan Old Style', 'Liberation Serif', serif"
+const serif = "Georgia, 'Iowan Old Style', 'Liberation Serif', serif"
 
 // Frames fall between ticks, so whatever moves is painted `lag` of a tick behind where it is.
 pub data Frame { pen: Pen, camera: Camera, light: Light, tick: Tick, lag: F64 }
@@ -77,6 +77,13 @@ pub fn line(pen: Pen, color: Str, width: F64, points: [(F64, F64)]) {
   pen.line_width = width
   outline(pen, points)
   pen.stroke()
+}
+
+// From here on, text has this style and size, and is placed by its middle.
+pub fn set_centered_font(pen: Pen, style: Str) {
+  pen.font = "{style} {serif}"
+  pen.text_align = :center
+  pen.text_baseline = :middle
 }
 
 pub fn fade(pen: Pen, top: F64, top_color: Str, bottom: F64, bottom_color: Str) -> CanvasGradient {

@@ -6,7 +6,8 @@ import ../rules/sun { ticks_per_second }
 import ./brush { Frame }
 import ./camera { meters }
 import ./color { color_of }
-import ./villages { landmark_offset, paint_letter }
+import ./letter { paint_letter }
+import ./villages { landmark_offset }
 
 const flight_seconds = 1.3
 
@@ -25,7 +26,8 @@ pub fn paint(frame: Frame, day: Day) {
     pen.save()
     pen.translate(meters(start.x) + across * progress + 50.0 * arc, -height)
     pen.rotate(0.5 * (progress * 9.0 + F64(index)).sin())
-    paint_letter(pen, color_of(arrival.village), 0.0, 0.0, 6.0 + 11.0 * arc, letter.is_express)
+    half_width = 6.0 + 11.0 * arc
+    paint_letter(pen, color_of(arrival.village), 0.0, 0.0, half_width, has_bolt: letter.is_express)
     pen.restore()
   }
 }

@@ -5,11 +5,11 @@ import ../rules/land { Land, Point, hilltop_reach, lap_length, post_gap }
 import ../rules/logbook { Hop }
 import ../rules/sun { clock_time }
 import ../rules/village { Village }
-import ./brush { Pen, box, disc, fade, line, outline, serif }
+import ./brush { Pen, box, disc, fade, line, outline, set_centered_font }
 import ./camera { Camera, meters }
 import ./color { color_of, ink, warmth_color }
 import ./guides { paint_cross }
-import ./villages { paint_letter }
+import ./letter { paint_letter }
 
 pub const panels_per_lap = 3
 pub const panel_length = lap_length / panels_per_lap
@@ -96,7 +96,7 @@ fn paint_arrival(pen: Pen, hop: Hop, day: Day) {
   write(pen, clock_time(arrival.tick), ink, "46px", x, -106.0)
   for index, letter in day.mail.delivered_at(arrival.village, arrival.tick) {
     offset = F64(index) - F64(arrival.delivered - 1) / 2.0
-    paint_letter(pen, color, x + 66.0 * offset, -168.0, 28.0, letter.came_on_time())
+    paint_letter(pen, color, x + 66.0 * offset, -168.0, 28.0, has_bolt: letter.came_on_time())
   }
 }
 
@@ -107,9 +107,7 @@ fn paint_balloon(pen: Pen, x: F64, y: F64) {
 }
 
 fn write(pen: Pen, text: Str, color: Str, font: Str, x: F64, y: F64) {
-  pen.font = "{font} {serif}"
-  pen.text_align = :center
-  pen.text_baseline = :middle
+  set_centered_font(pen, font)
   pen.fill_style = color
   pen.fill_text(text, x, y)
 }

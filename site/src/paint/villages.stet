@@ -4,10 +4,11 @@ import ../rules/day { Day }
 import ../rules/land { Land, hilltop_reach }
 import ../rules/mail { Letter }
 import ../rules/village { Village }
-import ./brush { Frame, Pen, box, line, polygon, serif }
+import ./brush { Frame, Pen, box, line, polygon, set_centered_font }
 import ./buildings { paint_cottage, paint_landmark }
 import ./camera { meters, sign_reach }
-import ./color { color_of, ink }
+import ./color { color_of }
+import ./letter { paint_letter }
 
 // A landmark stands downwind of its summit, since the balloon usually moors at the other end.
 pub const landmark_offset = 48.0
@@ -15,10 +16,6 @@ pub const landmark_offset = 48.0
 // The waiting letters are shown this far above a summit, which clears the tallest landmark.
 pub const rooftops = 104.0
 const board_color = "#85603a"
-
-// The page has the same gold, as --express-gold in style.css.
-const express_gold = "#ffd84d"
-const bolt = [(0.3, -1.0), (-0.55, 0.1), (-0.1, 0.1), (-0.3, 0.65), (0.55, -0.3), (0.12, -0.3)]
 
 pub fn paint(frame: Frame, ground: Land) {
   at_each_summit(frame, ground, 200.0, (village, _) => {
@@ -75,9 +72,7 @@ fn paint_green(frame: Frame, village: Village) {
 
 // Under a village's name is an envelope for each letter that the balloon is bringing it.
 fn paint_sign(pen: Pen, village: Village, letters: [Letter]) {
-  pen.font = "italic bold 22px {serif}"
-  pen.text_align = :center
-  pen.text_baseline = :middle
+  set_centered_font(pen, "italic bold 22px")
 
   // If a device has only a very wide font, the name takes some of the room at the sign's ends.
   width = min(pen.measure_text(village.title).width + 30.0, 2.0 * sign_reach)
@@ -93,7 +88,7 @@ fn paint_waiting(pen: Pen, letters: [Letter], village_x: F64) {
   foot = village_x.clamp(-36.0, 36.0)
   polygon(pen, board_color, [(foot - 8.0, -6.0), (foot, 3.0), (foot + 8.0, -6.0)])
   box(pen, board_color, -51.0, -50.0, 102.0, 46.0, rounding: 6.0)
-  pen.font = "italic bold 17px {serif}"
+  set_centered_font(pen, "italic bold 17px")
   pen.fill_style = "white"
   pen.fill_text("To collect", 0, -40, 94)
   paint_row(pen, letters, -17.0)
@@ -102,22 +97,6 @@ fn paint_waiting(pen: Pen, letters: [Letter], village_x: F64) {
 fn paint_row(pen: Pen, letters: [Letter], y: F64) {
   for index, letter in letters {
     x = 31.0 * (F64(index) - F64(letters.size - 1) / 2.0)
-    paint_letter(pen, color_of(letter.to), x, y, 13.0, letter.is_express)
-  }
-}
-
-// An express envelope is gold, and has a bolt of lightning in place of its flap.
-pub fn paint_letter(pen: Pen, color: Str, x: F64, y: F64, half_width: F64, is_express: Bool) {
-  (left, right) = (x - half_width, x + half_width)
-  (top, bottom) = (y - 0.68 * half_width, y + 0.68 * half_width)
-  corners = [(left, top), (left, bottom), (right, bottom), (right, top), (left, top)]
-  polygon(pen, if is_express { express_gold } else { "#fffcf2" }, corners)
-  line(pen, color, half_width / 7.0, corners)
-  if is_express {
-    points = bolt.map(((across, down)) => (x + across * half_width, y + down * half_width))
-    line(pen, express_gold, half_width / 5.0, points + [points[0]])
-    polygon(pen, ink, points)
-  } else {
-    line(pen, color, half_width / 7.0, [(left, top), (x, y + 0.15 * half_width), (right, top)])
+    paint_letter(pen, color_of(letter.to), x, y, 13.0, has_bolt: letter.is_express)
   }
 }

@@ -3,18 +3,22 @@ import ./balloon { rope_length, warmth_to_float }
 import ./day { Day }
 import ./forecast
 import ./land { Point, hilltop_reach, meter }
-import ./logbook { shortest_hop }
 import ./sun { sunset }
 import ./village { Village }
 
 const seconds_of_warning = 2
+
+// A hop starts at anchor, so within 205 m of a summit, and summits are at least 580 m apart. This
+// far downwind, it's past the far flag of the hilltop that it left, and not yet past the next
+// one's.
+const clear_of_start = 320 * meter
 
 pub data Advice { text: Text, is_urgent: Bool = false }
 
 // The next hilltop that there's still a chance of catching, not counting the one just left.
 pub fn heading(today: Day) -> Village {
   x = today.balloon.grip?.x else today.balloon.basket.x
-  today.world.land.next_village(max(x, today.logbook.current.start().x + shortest_hop))
+  today.world.land.next_village(max(x, today.logbook.current.start().x + clear_of_start))
 }
 
 pub fn for_day(today: Day) -> Advice {

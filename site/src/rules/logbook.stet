@@ -7,7 +7,7 @@ import ./village { Village }
 const ticks_per_sample = 4
 
 // A shuffle along one hilltop doesn't end a hop there, but a whole lap back to it does.
-pub const shortest_hop = 4 * hilltop_reach
+const shortest_hop = 4 * hilltop_reach
 
 pub data Sample { at: Point, warmth: Warmth }
 pub data Arrival { village: Village, tick: Tick, delivered: Int }
