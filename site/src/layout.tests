@@ -1,6 +1,6 @@
 // Where the cards, the controls and the messages are, in windows of many sizes.
 import test_tabs { BrowserTab, css, role, wait }
-import ./paint/camera { Camera }
+import ./paint/framing { Framing }
 import ./paint/villages { rooftops }
 import ./playing { Session, open_game }
 
@@ -34,8 +34,8 @@ test "on a tall phone, a tablet or a laptop, the welcome ends above the highest 
   for (width, height) in [(390, 800), (768, 1024), (1024, 768), (1280, 800), (1366, 680)] {
     tab.resize(width, height)
     (sky, card) = (tab.bounding_box(css("#sky")), tab.bounding_box(css(".welcome")))
-    camera = Camera.following(0.0, sky.width, sky.height)
-    board = 295.0 + rooftops + 50.0 * camera.sign_unit
+    Framing { camera, sign_unit, .. } = Framing.following(0.0, sky.width, sky.height)
+    board = 295.0 + rooftops + 50.0 * sign_unit
     expect card.y + card.height < (camera.top - board) * camera.pixels_per_meter
   }
 }
@@ -89,7 +89,7 @@ test "three express letters’ countdowns can be read in any window" {
   }
 }
 
-// The camera's claims and tests are about such a sky.
+// The framing's claims and tests are about such a sky.
 test "every window shows all of a sky that’s as wide as it is, and at least 180 pixels high" {
   set_time_limit(3m)
   tab = open_game()
@@ -117,10 +117,10 @@ test "in any window, the longest message ends above the highest balloon and wait
     for height in [180, 270, 319, 320, 360, 383, 384, 480, 543, 544, 607, 608, 703, 704, 800] {
       tab.resize(width, height)
       sky = tab.bounding_box(css("#sky"))
-      camera = Camera.following(0.0, sky.width, sky.height)
+      Framing { camera, sign_unit, .. } = Framing.following(0.0, sky.width, sky.height)
 
       // A summit is up to 295 m high, and the anchor can catch it with all 125 m of rope out.
-      highest = 295.0 + max(125.0 + 106.0, rooftops + 50.0 * camera.sign_unit)
+      highest = 295.0 + max(125.0 + 106.0, rooftops + 50.0 * sign_unit)
       top = (camera.top - highest) * camera.pixels_per_meter
       covers = tab.bounding_boxes(css(".toast, .tally, .tools, .express-aboard"))
       if covers.any(it => it.y < sky.height - 1.0 and it.y + it.height > top) {

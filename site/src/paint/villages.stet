@@ -6,8 +6,9 @@ import ../rules/mail { Letter }
 import ../rules/village { Village }
 import ./brush { Frame, Pen, box, line, polygon, set_centered_font }
 import ./buildings { paint_cottage, paint_landmark }
-import ./camera { meters, sign_reach }
+import ./camera { meters }
 import ./color { color_of }
+import ./framing { Framing, sign_reach }
 import ./letter { paint_letter }
 
 // A landmark stands downwind of its summit, since the balloon usually moors at the other end.
@@ -24,12 +25,10 @@ pub fn paint(frame: Frame, ground: Land) {
   })
 }
 
-pub fn paint_signs(frame: Frame, day: Day) {
-  camera = frame.camera
-
+pub fn paint_signs(frame: Frame, framing: Framing, day: Day) {
   // A sign may have moved by as much as it reaches.
-  at_each_summit(frame, day.world.land, 2.0 * sign_reach * camera.sign_unit, (village, x) => {
-    (pen, unit, shift) = (frame.pen, camera.sign_unit, camera.sign_middle(x) - x)
+  at_each_summit(frame, day.world.land, 2.0 * sign_reach * framing.sign_unit, (village, x) => {
+    (pen, unit, shift) = (frame.pen, framing.sign_unit, framing.sign_middle(x) - x)
     pen.translate(shift, 17)
     pen.scale(unit, unit)
     paint_sign(pen, village, day.mail.carried_for(village))

@@ -12,7 +12,8 @@ type Picture { tab: BrowserTab, camera: Camera, width: F64, height: F64 }
 fn Picture.new(edit session: Session, width: Int, height: Int) -> Picture {
   session.resize(width, height)
   sky = session.tab.bounding_box(css("#sky"))
-  camera = Camera.following(meters(session.day.balloon.basket.x), sky.width, sky.height.round())
+  x = meters(session.day.balloon.basket.x)
+  camera = Framing.following(x, sky.width, sky.height.round()).camera
   Picture { tab: session.tab, camera, width: sky.width, height: sky.height.round() }
 }
 

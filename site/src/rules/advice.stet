@@ -9,8 +9,7 @@ import ./village { Village }
 const seconds_of_warning = 2
 
 // A hop starts at anchor, so within 205 m of a summit, and summits are at least 580 m apart. This
-// far downwind, it's past the far flag of the hilltop that it left, and not yet past the next
-// one's.
+// far downwind of its start is past the flags that it left, and not yet past the next ones.
 const clear_of_start = 320 * meter
 
 pub data Advice { text: Text, is_urgent: Bool = false }
