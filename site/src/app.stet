@@ -113,7 +113,7 @@ view Page() {
 }
 
 view Welcome() {
-  <section class="notice welcome airmail">
+  <section class="sky-card welcome airmail">
     <hgroup>
       <h1>"Mail by Sunshine"</h1>
       <p class="day-number">"Day {game.number}"</p>
@@ -130,7 +130,7 @@ view Welcome() {
 }
 
 view Paused() {
-  <section class="notice airmail">
+  <section class="sky-card airmail">
     <h2>"Paused"</h2>
     <p class="prompt">"Press and " <strong>"hold"</strong> " to carry on"</p>
     // A press that reached the field would take hold and resume the day, and this card would be

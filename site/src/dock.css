@@ -1,3 +1,4 @@
+/* style.css lists the layouts. The wide one comes first, and needs no query. */
 .dock {
   display: grid;
   grid-template:
@@ -112,6 +113,7 @@ li.waiting::after {
   background: currentColor;
 }
 
+/* Stacked. express.css counts on every layout but the wide one having an "express" area. */
 @media (width < 72rem) and (orientation: portrait), (width < 35rem) {
   .dock {
     grid-template: "advice" "express" "gauge" "mailbag" "anchor" / minmax(0, 1fr);
@@ -125,7 +127,7 @@ li.waiting::after {
   .anchor { width: 100% }
 }
 
-/* A phone on its side has the gauge, the button and the pouches in one row. */
+/* Sideways, as on a phone on its side. express.css has this condition too, and they must agree. */
 @media (35rem <= width < 72rem) and (orientation: landscape) {
   .dock {
     grid-template:
@@ -143,7 +145,7 @@ li.waiting::after {
   li { width: min(2.1rem, 5.2vw) }
 }
 
-/* On a small phone, or half of a large one, the button goes beside the pouches. */
+/* Squeezed, as on a small phone or half of a large one. */
 @media (width < 35rem) and (height < 34rem) {
   .dock {
     grid-template:
@@ -158,6 +160,7 @@ li.waiting::after {
   .anchor { width: max(6.25rem, 30vw) }
 }
 
+/* Low */
 @media (width < 72rem) and (height < 34rem) {
   .dock { row-gap: clamp(0rem, 4vh - 0.8rem, 0.35rem) }
   .gauge { padding-bottom: 0.8rem; font-size: 0.8rem }

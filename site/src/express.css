@@ -44,22 +44,29 @@ b :global(svg) { width: 1em; height: 1em }
 ul { display: flex; flex-wrap: wrap; justify-content: center; gap: 0 1.2em; margin: 0; padding: 0 }
 ul li { margin: 0; list-style: none }
 
-/* A wide window has room beside the clock. */
+/* The countdowns follow the dock's layouts, which style.css lists. So 35rem, 72rem and the
+   orientation below must agree with dock.css. */
+
+/* Wide. The dock has no area for them, so they go beside the top bar's clock and score. Those end
+   about 23rem from the left at their longest, and 26rem leaves room for a wider font. */
 @media (width >= 72rem) {
   .express-aboard { grid-area: auto; position: absolute; top: 0.65rem; left: 26rem }
   p { display: none }
 }
 
+/* Sideways */
 @media (35rem <= width < 72rem) and (orientation: landscape) {
   .express-aboard { height: 1.3rem; font-size: 0.75rem }
   ol li { grid-auto-flow: column }
 }
 
+/* Narrow */
 @media (width < 35rem) {
   .express-aboard { height: 1.85rem; font-size: 0.75rem; line-height: 1.05 }
   ol li { padding-inline: 0.2rem }
 }
 
+/* Terse. A screen reader still has the words. */
 @media (width < 28rem), (35rem <= width < 46rem) and (orientation: landscape) {
   .wordy { position: absolute; width: 1px; overflow: hidden; clip-path: inset(50%) }
 }

@@ -68,11 +68,13 @@ figcaption > span { display: flex; align-items: center; gap: 0.4rem }
 .bolt :global(svg) { fill: currentColor }
 .cross { color: var(--post-red) }
 
+/* Two panels */
 @media (width < 56rem) {
   .panels { grid-template-columns: 1fr 1fr; width: round(down, 100%, 2px) }
   .unvisited { display: none }
 }
 
+/* One panel */
 @media (width < 36rem) {
   .panels { grid-template-columns: 1fr }
 }

@@ -7,12 +7,13 @@
 }
 
 .tally, .tools button {
-  background: rgb(253 246 227 / 0.9);
+  background: rgb(var(--paper-channels) / 0.9);
   border: 0;
   border-radius: 2rem;
   box-shadow: 0 1px 4px rgb(20 30 60 / 0.2);
 }
 
+/* In a wide window, express.css puts the countdowns just past the end of this. */
 .tally {
   display: flex;
   align-items: center;
@@ -29,7 +30,7 @@
 .tools { display: flex; gap: 0.4rem; pointer-events: auto }
 .points { margin-left: 0.2rem; color: var(--post-red) }
 
-/* On a phone, the daylight goes under the clock to make room for the points. */
+/* Slim. On a phone, the daylight goes under the clock to make room for the points. */
 @media (width < 28rem) {
   .top-bar { inset-inline: 0.3rem }
   .tools { gap: 0.2rem }
